@@ -1,0 +1,32 @@
+// scan-server --listen HOST:PORT
+//
+// Lets many test clients share one simulated scan controller.
+
+import cli
+import net
+import tasks
+import server/listener
+import server/mailbox
+import ./job_queue { Jobs }
+import ./talk
+
+data Options is cli.Cli {
+  listen: net.Address,  // where clients connect
+}
+
+// The exit code is 2 for a bad option, and 1 for any other failure.
+fn main() {
+  Options { listen: address } = cli.read<Options>("scan-server")
+  with Jobs = mailbox.new() {
+    has_listened = listener.serve(
+      address.host,
+      address.port,
+      talk.options,
+      port => Console.line("listening on {address.line_with_port(port)}"),
+      connection => talk.handle_connection(edit connection),
+      talk.send_goodbye,
+      background: job_queue.drive_controller,
+    )
+    if not has_listened { tasks.quit(1) }
+  }
+}

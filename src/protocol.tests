@@ -1,0 +1,24 @@
+test "a job pairs each mode bit with an input bit" {
+  steps: List<Step> = [Step { mode: false, input: true }, Step { mode: true, input: true }]
+  expect parse_job("job shift_a 01 11") == Job { start: :shift_a, steps }
+}
+
+expect parse_job("job idle - -") == Job { start: :idle, steps: [] }
+
+test "a line that isn't a job is refused" {
+  line = each("", "job", "job idle 0", "job idle 0 0 0", "run idle 0 0", "JOB idle 0 0")
+  expect parse_job(line) fails :bad_request
+}
+
+expect parse_job([0xff]) fails :bad_request
+expect parse_job("job nowhere 0 0") fails :unknown_state
+expect parse_job("job idle 02 00") fails :bad_bits
+expect parse_job("job idle 00 0-") fails :bad_bits
+expect parse_job("job idle 00 0") fails :length_mismatch
+expect parse_job("job idle - 0") fails :length_mismatch
+
+test "a job may have a million steps, and no more" {
+  most = "0".repeat(1_000_000)
+  expect parse_job("job select_run {most} {most}").steps.size == 1_000_000
+  expect parse_job("job idle {most}0 {most}0") fails :too_long
+}
