@@ -3,7 +3,7 @@
 import server/mailbox
 import ./controller { Controller, Job, Report }
 
-pub shared port Jobs = mailbox.Mailbox<Job, Report?>
+pub shared port Jobs = mailbox.Mailbox<Job, Report>
 
 // Runs the queued jobs one at a time, oldest first, until it's canceled.
 pub fn drive_controller() {
@@ -12,4 +12,4 @@ pub fn drive_controller() {
 }
 
 // Queues a job, and waits for its report.
-pub fn submit(take job: Job) -> Report? { mailbox.call(Jobs, job) }
+pub fn submit(take job: Job) -> Report { mailbox.call(Jobs, job) }

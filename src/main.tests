@@ -12,8 +12,15 @@ fn send(connection: Str, text: Str) -> Text {
 
 test "clients share one controller" with scenarios {
   with_server(() => {
-    expect send("ann", "job reset 01 00\n") == "done job=1 end=select_a\n"
-    expect send("bob", "job select_a 00 00\r\n") == "done job=2 end=shift_a\n"
+    expect send("ann", "job reset 01 00\n") == "done job=1 from=reset path=- end=select_a\n"
+    expect send("bob", "job select_a 00 00\r\n") == "done job=2 from=select_a path=- end=shift_a\n"
+  })
+}
+
+test "a job is told the path from where the last one ended" with scenarios {
+  with_server(() => {
+    expect send("ann", "job shift_a 10 00\n") == "done job=1 from=reset path=0100 end=pause_a\n"
+    expect send("bob", "job shift_b - -\n") == "done job=2 from=pause_a path=11101100 end=shift_b\n"
   })
 }
 
@@ -23,17 +30,17 @@ test "a refused line closes the connection, and the jobs behind it don't run" wi
     expect reply.bytes()
       == "error length_mismatch MODES and INPUTS need one bit each for every step\n"
     expect reply.is_closed()
-    expect send("bob", "job reset - -\n") == "done job=1 end=reset\n"
+    expect send("bob", "job reset - -\n") == "done job=1 from=reset path=- end=reset\n"
   })
 }
 
 test "no step of a job runs until all of it has arrived" with scenarios {
   with_server(() => {
     expect send("ann", "job reset 01 00") == ""
-    expect send("bob", "job reset - -\n") == "done job=1 end=reset\n"
+    expect send("bob", "job reset - -\n") == "done job=1 from=reset path=- end=reset\n"
 
     close("ann")
-    expect send("bob", "job reset - -\n") == "done job=2 end=reset\n"
+    expect send("bob", "job reset - -\n") == "done job=2 from=reset path=- end=reset\n"
   })
 }
 

@@ -17,7 +17,6 @@ pub table Refusal | explanation: Str {
   bad_bits        | "MODES and INPUTS are strings of 0 and 1, or - for no steps"
   length_mismatch | "MODES and INPUTS need one bit each for every step"
   too_long        | "the job has too many steps"
-  wrong_state     | "the controller isn't in the job's start state"
   busy            | "the server has no room, so try again later"
 }
 
@@ -45,6 +44,19 @@ fn pair_up(modes: [Bool], inputs: [Bool]) -> List<Step> fails Refusal {
   List.filled_by(modes.size, at => Step { mode: modes[at], input: inputs[at] })
 }
 
-pub fn report_line(report: Report) -> Text { "done job={report.number} end={report.end.name}\n" }
+pub fn report_line(report: Report) -> Text {
+  inserted = "from={report.from.name} path={format_bits(report.path)}"
+  "done job={report.number} {inserted} end={report.end.name}\n"
+}
+
+fn format_bits(bits: [Bool]) -> Text {
+  if bits.is_empty() { return no_bits }
+  var digits = ""
+  for bit in bits {
+    digits.push(if bit { '1' } else { '0' })
+  }
+
+  digits
+}
 
 pub fn refusal_line(refusal: Refusal) -> Text { "error {refusal.name} {refusal.explanation}\n" }

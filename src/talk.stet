@@ -24,9 +24,7 @@ pub fn handle_connection(edit connection: listener.Connection) {
 
     // This only fails as the server stops. The job may have run, so a refusal could be untrue.
     report = job_queue.submit(job) catch _ { fail listener.EndReason.aborted }
-    connection.send(
-      protocol.report_line(report else return connection.send(protocol.refusal_line(:wrong_state)))
-    )
+    connection.send(protocol.report_line(report))
   }
 }
 
