@@ -46,7 +46,7 @@ fn pair_up(modes: [Bool], inputs: [Bool]) -> List<Step> fails Refusal {
 
 pub fn report_line(report: Report) -> Text {
   inserted = "from={report.from.name} path={format_bits(report.path)}"
-  "done job={report.number} {inserted} end={report.end.name}\n"
+  "done job={report.number} {inserted} captured={format_bits(report.captured)} end={report.end.name}\n"
 }
 
 fn format_bits(bits: [Bool]) -> Text {
