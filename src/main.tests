@@ -1,5 +1,10 @@
 // These tests run the real main on a simulated network and clock.
+import concurrency_check { Timing }
+import fake_net
+import system { FakeEnv }
+import test_peers { Client, Step, with_peers }
 import server/scenarios { checkpoint, close, send_sigterm, write_bytes }
+import ./model { Model }
 
 fn with_server(scenario: fn()) {
   scenarios.run(main, settings: ["--listen", "127.0.0.1:8090"], scenario)
@@ -79,4 +84,104 @@ test "a shutdown doesn't wait for an idle client" with scenarios {
     elapsed_ms = checkpoint().at - since.at
     expect elapsed_ms < 1000
   })
+}
+
+// Each client's jobs start and end in different states, and shift in a pattern of their own.
+const scripts: List<List<Text>> = [
+  ["job shift_a 0000000011 1011000100\n", "job shift_b 000000001 111111110\n"],
+  ["job shift_a 00000010 01101011\n", "job run 000 000\n"],
+  ["job shift_b 000011 100100\n", "job load_a 000000000 010101010\n"],
+]
+
+test "concurrent clients' replies match some sequential order of whole jobs" with scenarios {
+  with_server(() => {
+    pace = Timing { gaps: [0s, 1ms, 150ms] }
+    histories = simulate(only: [], () => tasks.map_index(scripts.size, client => {
+      scripts[client].map(
+        job => concurrency_check.call(job, pace, line => send("client-{client}", line))
+      )
+    }))
+
+    calls = concurrency_check.merge(histories)
+    expect calls.size == 6 and calls.all(call => call.result is not none)
+    violation = concurrency_check.find_violation(Model {}, calls, (plain, call) => {
+      call.result == plain.answer(call.request)
+    })
+
+    expect violation is none
+  })
+}
+
+// Runs the server beside scripted clients, and returns all that each one received.
+fn play(clients: [Client]) -> Map<Text, Text> {
+  var heard = Map<Text, Text>()
+  outcome = with_peers(
+    10s,
+    [],
+    clients,
+    (event, received) => {
+      heard.get_or_insert(event.peer, "").add(received.utf8_lossy())
+      received.clear()
+      []
+    },
+    () => with Env = FakeEnv { arguments: ["--listen", "127.0.0.1:8090"], trusts_arguments: true } {
+      main()
+    },
+  )
+
+  expect outcome.unfinished_steps.is_empty()
+  heard
+}
+
+// A client that connects at 10 ms, and then takes these steps.
+fn client(name: Str, steps: [Step]) -> Client {
+  Client { name, steps: [Step { after_ms: 10, action: :dial(8090) }] + steps }
+}
+
+test "jobs run in the order in which their last bytes arrived" with fake_net {
+  heard = play([
+    client("ann", [test_peers.send(10, "job shift_a 00"), test_peers.send(300, "00 1111\n")]),
+    client("bob", [test_peers.send(200, "job pause_b 0 0\n")]),
+    client("cat", [test_peers.send(100, "job run 0 0\n"), test_peers.send(300, "job idle - -\n")]),
+  ])
+
+  expect heard.get("cat")
+    == "done job=1 from=reset path=01110 captured=- end=run\n"
+      + "done job=4 from=shift_a path=110 captured=- end=idle\n"
+  expect heard.get("bob") == "done job=2 from=run path=111010 captured=- end=pause_b\n"
+  expect heard.get("ann") == "done job=3 from=pause_b path=1110100 captured=0000 end=shift_a\n"
+}
+
+test "a client that hangs up early has its whole job run, and nobody else gets its bits"
+    with fake_net {
+  heard = play([
+    client("ann", [
+      test_peers.send(10, "job shift_a 0000000000 1111111111\n"),
+      Step { action: :close },
+    ]),
+    client("bob", [test_peers.send(100, "job shift_a 000 000\n")]),
+  ])
+
+  expect heard.get("bob") == "done job=2 from=shift_a path=- captured=111 end=shift_a\n"
+}
+
+test "a client that has finished sending still gets every reply" with fake_net {
+  heard =
+    play([client("ann", [test_peers.send(10, scripts[0].join("")), Step { action: :shutdown }])])
+
+  var plain = Model {}
+  expect heard.get("ann") == plain.answer(scripts[0][0]) + plain.answer(scripts[0][1])
+}
+
+test "a client that stops reading doesn't hold up the others" with fake_net {
+  bits = "0".repeat(200_000)
+  heard = play([
+    client("ann", [
+      Step { action: :limit_reads(0, 1) },
+      test_peers.send(10, "job shift_a {bits} {bits}\n"),
+    ]),
+    client("bob", [test_peers.send(1000, "job shift_a 0 0\n")]),
+  ])
+
+  expect heard.get("bob") == "done job=2 from=shift_a path=- captured=0 end=shift_a\n"
 }
