@@ -8,6 +8,7 @@ import ./protocol { max_line_size }
 pub const options: listener.Options = listener.Options {
   shutdown_timeout: 4s,
   files_per_connection: 0,
+  memory_per_connection: 5 * max_line_size,  // The largest job was measured at about 10 MB.
   limits: tasks.Limits { cpu: :per_slice(10s), memory: (1 << 20) + 16 * max_line_size },
 }
 
