@@ -1,17 +1,54 @@
 // Finds the shortest path between two states. It knows nothing of the machine but `machine.next`.
-import ./machine { State, next }
+import ./machine { State, next, walk }
 
 // Returns the mode bits that lead from `from` to `to` in the fewest clocks. Where paths tie, it
 // takes the one with the mode bit clear at the first clock where they differ.
 pub fn shortest_path(from: State, to: State) -> List<Bool> {
+  // It arrives, and no shorter path does.
+  claim walk(from, result) == to
+  claim every other: List<Bool> {
+    if walk(from, other) == to { result.size <= other.size }
+  } by {
+    no_shortcut(from, other)
+  }
+
+  // It never stays in a state, where it might shift the chain or run the device.
+  claim every at in 0..result.size {
+    next(walk(from, result[..at]), result[at]) != walk(from, result[..at])
+  }
+
+  // It never wipes the device by going through reset on its way to somewhere else.
+  claim every at in 1..result.size { walk(from, result[..at]) != :reset }
+
+  claim terminates
+  claim never panics
+
   var path = List<Bool>(), state = from
   while state != to {
-    mode = distance(next(state, true), to) < distance(next(state, false), to)
+    invariant walk(from, path) == state
+    invariant path.size + distance(state, to) == distance(from, to)
+    invariant every at in 0..path.size {
+      next(walk(from, path[..at]), path[at]) != walk(from, path[..at])
+    }
+
+    invariant every at in 1..path.size { walk(from, path[..at]) != :reset }
+    invariant path.is_empty() or state == to or state != :reset
+    decreases distance(state, to)
+
+    mode = first_mode(state, to)
     path.push(mode)
     state = next(state, mode)
   }
 
   path
+}
+
+// Returns the mode bit that takes `from` one clock nearer to `to`.
+fn first_mode(from: State, to: State) -> Bool {
+  claim if from != to { distance(next(from, result), to) + 1 == distance(from, to) }
+  claim if from != to and to != :reset { next(from, result) != :reset }
+
+  distance(next(from, true), to) < distance(next(from, false), to)
 }
 
 // The fewest clocks that lead from `from` to `to`.
@@ -32,4 +69,9 @@ fn distances_to(to: State) -> List<u8> {
   }
 
   found
+}
+
+// One clock adds at most one to a distance, so no path is shorter than the table says.
+proof fn no_shortcut(from: State, modes: [Bool]) {
+  claim distance(from, walk(from, modes)) <= modes.size
 }
