@@ -1,6 +1,6 @@
 // The simulated scan controller, which runs one job at a time.
 import ./device { Device, is_shift }
-import ./machine { State }
+import ./machine { State, walk }
 import ./routing
 
 // What a job drives on one clock: the mode bit, and the bit that it offers to the scan chain.
@@ -30,10 +30,34 @@ fn Hardware.capture(self, step: Step) -> Bool? {
   if is_shift(@state, machine.next(@state, step.mode)) { @device.output() } else { none }
 }
 
+// The hardware after these steps and no others.
+spec fn after_all(before: Hardware, steps: [Step]) -> Hardware {
+  claim result.state == walk(before.state, steps.map(step => step.mode))
+
+  last = steps.last() else return before
+  after_all(before, steps[..steps.size - 1]).after(last)
+}
+
+// Every bit that these steps capture, in order.
+spec fn all_captured(before: Hardware, steps: [Step]) -> [Bool] {
+  last = steps.last() else return []
+  earlier = steps[..steps.size - 1]
+  match after_all(before, earlier).capture(last) {
+    some(bit) => all_captured(before, earlier) + [bit]
+    none => all_captured(before, earlier)
+  }
+}
+
 // Clocks each step in turn, and returns the bits that were captured.
 fn Hardware.clock(edit self, steps: [Step]) -> List<Bool> {
+  claim self == after_all(old self, steps)
+  claim result == all_captured(old self, steps)
+
   var captured = List<Bool>()
-  for step in steps {
+  for at, step in steps {
+    invariant self == after_all(old self, steps[..at])
+    invariant captured == all_captured(old self, steps[..at])
+
     if @capture(step) is some(bit) { captured.push(bit) }
     self = @after(step)
   }
@@ -47,6 +71,24 @@ pub fn Controller.new() -> Controller { Controller {} }
 
 // Clocks in the shortest path to the job's start, and then the job's steps.
 pub fn Controller.run(edit self, job: Job) -> Report {
+  spec inserted = result.path.map(mode => Step { mode, input: false })
+  spec at_start = after_all(old @hardware, inserted)
+
+  // The reported path leads from where the controller was to the job's start, and none is shorter.
+  claim result.from == old @hardware.state and at_start.state == job.start
+  claim every other: List<Bool> {
+    if walk(result.from, other) == job.start { result.path.size <= other.size }
+  }
+
+  // That path is clocked, then the whole job, and nothing else.
+  claim @hardware == after_all(at_start, job.steps) and result.end == @hardware.state
+
+  // The report has just the job's bits, and the path captures none that could be lost.
+  claim result.captured == all_captured(at_start, job.steps)
+  claim all_captured(old @hardware, inserted).is_empty()
+
+  claim result.number == @jobs_run == old @jobs_run + 1
+
   from = @hardware.state
   path = routing.shortest_path(from, job.start)
 

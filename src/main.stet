@@ -2,6 +2,8 @@
 //
 // Lets many test clients share one simulated scan controller.
 
+must only panic explicitly
+
 import cli
 import net
 import tasks

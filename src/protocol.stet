@@ -32,7 +32,16 @@ pub fn parse_job(line: [u8]) -> Job fails Refusal {
   Job { start, steps: pair_up(parse_bits(modes), parse_bits(inputs)) }
 }
 
+// Whether `digits` has a 0 or a 1 for each of `bits`, in order.
+spec fn spells(digits: [u8], bits: [Bool]) -> Bool {
+  digits.size == bits.size and every at, bit in bits {
+    digits[at] == if bit { '1' } else { '0' }
+  }
+}
+
 fn parse_bits(word: Str) -> List<Bool> fails Refusal {
+  claim if succeeds and word != no_bits { spells(word, result) }
+
   if word == no_bits { return [] }
   if not word.bytes.all(digit => digit is '0' | '1') { fail Refusal.bad_bits }
   word.bytes.map(digit => digit == '1')
@@ -50,6 +59,8 @@ pub fn report_line(report: Report) -> Text {
 }
 
 fn format_bits(bits: [Bool]) -> Text {
+  claim if bits.is_empty() { result == no_bits } else { spells(result, bits) }
+
   if bits.is_empty() { return no_bits }
   var digits = ""
   for bit in bits {
