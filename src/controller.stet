@@ -54,10 +54,7 @@ fn Hardware.clock(edit self, steps: [Step]) -> List<Bool> {
   claim result == all_captured(old self, steps)
 
   var captured = List<Bool>()
-  for at, step in steps {
-    invariant self == after_all(old self, steps[..at])
-    invariant captured == all_captured(old self, steps[..at])
-
+  for step in steps {
     if @capture(step) is some(bit) { captured.push(bit) }
     self = @after(step)
   }

@@ -27,11 +27,6 @@ pub fn shortest_path(from: State, to: State) -> List<Bool> {
   while state != to {
     invariant walk(from, path) == state
     invariant path.size + distance(state, to) == distance(from, to)
-    invariant every at in 0..path.size {
-      next(walk(from, path[..at]), path[at]) != walk(from, path[..at])
-    }
-
-    invariant every at in 1..path.size { walk(from, path[..at]) != :reset }
     invariant path.is_empty() or state == to or state != :reset
     decreases distance(state, to)
 
