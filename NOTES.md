@@ -3,7 +3,8 @@
 ## Open questions
 - **What is the lab's state table?** SPEC.md says that the machine has sixteen states and that five
   set mode bits reset it, but doesn't give its transitions. The table in src/machine.stet is a
-  stand-in with those properties, and the lab's own should replace it.
+  stand-in with those properties, and the lab's own should replace it. Paths are worked out from the
+  table, but src/device.stet, the tests' model and README.md name its states too.
 - **What is on the other end of the scan chain?** SPEC.md doesn't say which clocks capture a bit, or
   what the bit is. The simulated device is a stand-in too.
 
@@ -14,3 +15,19 @@
 4. My job runs whole or not at all, with nobody else's steps between its first and its last.
 5. Jobs run in the order in which they were queued.
 6. I get every bit that my job captured, and no bit that another job captured.
+
+## Other rules
+- A job is queued when the server has read its whole line. A client may send jobs ahead, but its
+  next line is only read once its last job has run, so clients take turns.
+- A client that sends far ahead has to read its replies as it goes. The server reads no more from it
+  while its replies are backed up.
+- A job that has been queued runs even if its client hangs up, and then its bits go to nobody. A line
+  with no line ending doesn't run.
+- If a connection ends with no reply to a job, that job may or may not have run.
+- Of two equally short paths, the one with mode 0 at the first difference is inserted.
+- An inserted path is clocked like any other steps, with the input bit 0. So if it goes through a
+  load or a store state, the device loads or stores.
+- A job with no steps just moves the controller to its start.
+- Lines end with LF or CR LF. A blank line is refused.
+- A client that is silent for a minute, or reads none of a waiting reply for a minute, is disconnected.
+- Nothing is saved. After a restart the controller is in `reset`, and jobs count from 1 again.

@@ -1,8 +1,77 @@
 # Shared scan controller server
 
-A TCP server where many test clients queue jobs on one simulated scan controller.
+A TCP server where many test clients queue jobs on one simulated scan controller. Before each job,
+it clocks in the shortest path to the state that the job declared. Then it runs the job whole, and
+tells that client what it inserted and which bits the job captured.
 
     stet build
     tmp/main --listen 127.0.0.1:9000
 
-A client sends a line `job START MODES INPUTS` for each job, and gets a line back.
+There's no sign-in, so listen only where the lab's own programs can reach.
+
+## The protocol
+A client sends one line for each job, and gets one line back for each, in the same order.
+
+    job START MODES INPUTS
+    done job=NUMBER from=STATE path=BITS captured=BITS end=STATE
+
+MODES and INPUTS have one bit for each step, first step first: the mode bit, and the bit that's
+offered to the scan chain. A job has up to 1,000,000 steps, and `-` stands for no bits. In the
+reply, `job` counts all clients' jobs from 1, `from` is where the controller was, `path` has the
+mode bits that were inserted, and `end` is where the job left it.
+
+This stores 5 in register A, adds it to B three times, and reads 15 back. In bash:
+
+    exec 3<>/dev/tcp/127.0.0.1/9000
+    echo 'job shift_a 0000000011 1010000000' >&3
+    echo 'job run 000 000' >&3
+    echo 'job shift_b 00000000 00000000' >&3
+    head -n 3 <&3
+
+It prints:
+
+    done job=1 from=reset path=0100 captured=00000000 end=store_a
+    done job=2 from=store_a path=10 captured=- end=run
+    done job=3 from=run path=11100 captured=11110000 end=shift_b
+
+Another client's job may run between two of yours and change the device, so put steps that depend
+on each other in one job.
+
+A job that's refused doesn't run. The client gets `error CODE EXPLANATION`, and the connection is
+closed. The codes are `bad_request`, `unknown_state`, `bad_bits`, `length_mismatch`, `too_long` and
+`busy`.
+
+## The machine
+This table and the device behind it are stand-ins for the lab's own (see NOTES.md). The device has
+two 8-bit registers, A and B, and an 8-bit scan chain. Everything starts at zero, in `reset`. The
+rows with `x` stand for two states each, one for `a` and one for `b`.
+
+| State | Mode 0 | Mode 1 | What the device does |
+|-|-|-|-|
+| `reset` | `idle` | `reset` | Entering clears both registers and the chain |
+| `idle` | `idle` | `select_a` | |
+| `select_a` | `load_a` | `select_b` | |
+| `select_b` | `load_b` | `select_run` | |
+| `load_x` | `shift_x` | `exit_x` | Entering copies the register to the chain |
+| `shift_x` | `shift_x` | `exit_x` | Staying captures the chain's lowest bit, and shifts the input in at the top |
+| `exit_x` | `pause_x` | `store_x` | |
+| `pause_x` | `pause_x` | `shift_x` | |
+| `store_x` | `idle` | `select_run` | Entering copies the chain to the register |
+| `select_run` | `run` | `reset` | |
+| `run` | `run` | `idle` | Staying adds A to B, modulo 256 |
+
+## What's proved
+- Five steps with the mode bit set reach `reset` from any state.
+- The path in a job's report leads from the controller's current state to the job's start, and no
+  shorter path exists. One is always found.
+- Running a job clocks that path, then all of the job's steps in order, and nothing else.
+- A job's report has exactly the bits that its steps captured. The inserted path captures none.
+- An inserted path never stays in a state, and never goes through `reset` on its way elsewhere.
+
+## What's only tested
+- What a single clock does: that the table and the device are as described above. They're compared
+  with a separate plain model.
+- Reading a line into a job, and writing its report as a line.
+- That jobs run one at a time in the order they were queued, and that each report goes to the
+  client that sent the job. One task owns the controller. Simulated clients race, split their lines,
+  hang up and stop reading, and a hundred real ones run against the built server.
