@@ -2,9 +2,10 @@
 import concurrency_check { Timing }
 import fake_net
 import system { FakeEnv }
-import test_peers { Client, Step, with_peers }
+import test_peers { Client, Step }
 import server/scenarios { checkpoint, close, send_sigterm, write_bytes }
 import ./model { Model }
+import ./peers { client }
 
 fn with_server(scenario: fn()) {
   scenarios.run(main, settings: ["--listen", "127.0.0.1:8090"], scenario)
@@ -96,9 +97,9 @@ const scripts: List<List<Text>> = [
 test "concurrent clients' replies match some sequential order of whole jobs" with scenarios {
   with_server(() => {
     pace = Timing { gaps: [0s, 1ms, 150ms] }
-    histories = simulate(only: [], () => tasks.map_index(scripts.size, client => {
-      scripts[client].map(
-        job => concurrency_check.call(job, pace, line => send("client-{client}", line))
+    histories = simulate(only: [], () => tasks.map_index(scripts.size, number => {
+      scripts[number].map(
+        job => concurrency_check.call(job, pace, line => send("client-{number}", line))
       )
     }))
 
@@ -114,28 +115,11 @@ test "concurrent clients' replies match some sequential order of whole jobs" wit
 
 // Runs the server beside scripted clients, and returns all that each one received.
 fn play(clients: [Client]) -> Map<Text, Text> {
-  var heard = Map<Text, Text>()
-  outcome = with_peers(
-    10s,
-    [],
-    clients,
-    (event, received) => {
-      heard.get_or_insert(event.peer, "").add(received.utf8_lossy())
-      received.clear()
-      []
-    },
-    () => with Env = FakeEnv { arguments: ["--listen", "127.0.0.1:8090"], trusts_arguments: true } {
-      main()
-    },
-  )
-
-  expect outcome.unfinished_steps.is_empty()
-  heard
-}
-
-// A client that connects at 10 ms, and then takes these steps.
-fn client(name: Str, steps: [Step]) -> Client {
-  Client { name, steps: [Step { after_ms: 10, action: :dial(8090) }] + steps }
+  peers.play(clients, 10s, () => {
+    with Env = FakeEnv { arguments: ["--listen", "127.0.0.1:8090"], trusts_arguments: true } {
+      _ = main()
+    }
+  })
 }
 
 test "jobs run in the order in which their last bytes arrived" with fake_net {
