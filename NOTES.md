@@ -7,6 +7,10 @@
   table, but src/device.stet, the tests' model and README.md name its states too.
 - **What is on the other end of the scan chain?** SPEC.md doesn't say which clocks capture a bit, or
   what the bit is. The simulated device is a stand-in too.
+- **How long may a shutdown take?** SPEC.md doesn't say, so it gets 4 s. Rule 6 only holds for the
+  replies that can be delivered in that time. It was enough for 200 clients with the largest jobs,
+  but with 1,000, some jobs ran and their replies were cut off. A longer time would also let one
+  stalled client hold up a restart for longer.
 
 ## Rules that must always hold
 1. My job starts in the state that I declared, whatever the job before it left behind.
@@ -23,7 +27,10 @@
   while its replies are backed up.
 - A job that has been queued runs even if its client hangs up, and then its bits go to nobody. A line
   with no line ending doesn't run.
-- If a connection ends with no reply to a job, that job may or may not have run.
+- After SIGTERM no more jobs are queued, even ones that were sent before it. Those in the queue run
+  and are answered, and then the connections are closed with no message. After 4 s the server stops
+  regardless.
+- If a connection ends with no whole reply to a job, that job may or may not have run.
 - Of two equally short paths, the one with mode 0 at the first difference is inserted.
 - An inserted path is clocked like any other steps, with the input bit 0. So if it goes through a
   load or a store state, the device loads or stores.

@@ -75,3 +75,6 @@ rows with `x` stand for two states each, one for `a` and one for `b`.
 - That jobs run one at a time in the order they were queued, and that each report goes to the
   client that sent the job. One task owns the controller. Simulated clients race, split their lines,
   hang up and stop reading, and a hundred real ones run against the built server.
+- That jobs which wait together keep their order, and that clients take turns.
+- That a shutdown queues no more jobs, and answers those that ran, within the time that it has (see
+  NOTES.md).

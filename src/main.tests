@@ -119,7 +119,7 @@ fn play(clients: [Client]) -> Map<Text, Text> {
     with Env = FakeEnv { arguments: ["--listen", "127.0.0.1:8090"], trusts_arguments: true } {
       _ = main()
     }
-  })
+  }).heard
 }
 
 test "jobs run in the order in which their last bytes arrived" with fake_net {

@@ -1,17 +1,30 @@
 // Plays scripted clients against a server on the simulated network.
-import test_peers { Client, Step, with_peers }
+import test_peers { Client, EventKind, Step, with_peers }
 
-// Returns all that each client received in the first `time` of a run of `server`.
-pub fn play(clients: [Client], time: Duration, server: concurrent fn()) -> Map<Text, Text> {
-  var heard = Map<Text, Text>()
+// How and when the server ended a connection.
+pub data Ending { kind: EventKind, at_ms: Int }
+
+// All that each client received, and the ending of each connection that the server ended.
+pub data Transcript { heard: Map<Text, Text> = Map(), endings: Map<Text, Ending> = Map() }
+
+// Runs `server` beside the clients, for at most `time`.
+pub fn play(clients: [Client], time: Duration, server: concurrent fn()) -> Transcript {
+  var transcript = Transcript {}
   outcome = with_peers(time, [], clients, (event, received) => {
-    heard.get_or_insert(event.peer, "").add(received.utf8_lossy())
+    transcript.heard.get_or_insert(event.peer, "").add(received.utf8_lossy())
     received.clear()
+    if event.kind is :ended | :reset {
+      _ = transcript.endings.get_or_insert(event.peer, Ending {
+        kind: event.kind,
+        at_ms: event.at_ms,
+      })
+    }
+
     []
   }, server)
 
   expect outcome.unfinished_steps.is_empty()
-  heard
+  transcript
 }
 
 // A client that connects at 10 ms, and then takes these steps.

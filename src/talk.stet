@@ -17,14 +17,19 @@ pub fn handle_connection(edit connection: listener.Connection) {
     connection.mark_idle()  // A shutdown doesn't wait for a connection that is between jobs.
     line = connection.read_line(max_line_size)
 
+    // The time for shutting down is kept for the jobs that are already queued, and their replies.
+    // A client that sends back to back is never between jobs, so the listener wouldn't stop it.
+    if listener.is_draining() { fail listener.EndReason.draining }
+
     // A refusal closes the connection. The client may be speaking some other protocol, or its next
     // jobs may rely on the one that didn't run.
     job = protocol.parse_job(line) catch refusal {
       return connection.send(protocol.refusal_line(refusal))
     }
 
-    // This only fails as the server stops. The job may have run, so a refusal could be untrue.
-    report = job_queue.submit(job) catch _ { fail listener.EndReason.aborted }
+    // This only fails as the server stops. The job may have run, so a refusal could be untrue. And
+    // `aborted` would lose any replies that `send` is still holding back.
+    report = job_queue.submit(job) catch _ { fail listener.EndReason.draining }
     connection.send(protocol.report_line(report))
   }
 }

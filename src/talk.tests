@@ -2,14 +2,18 @@
 // serve connections as main does, but start the controller late, so that jobs pile up.
 import fake_net
 import test_peers { Client, Step, send }
+import server/fakes { FakeSignal }
 import server/mailbox
+import ./controller { Controller }
 import ./job_queue { Jobs }
 import ./machine { State }
 import ./model { Model, request_for }
-import ./peers { client }
+import ./peers { Transcript, client }
 
-fn play(clients: [Client], controller_starts: Duration) -> Map<Text, Text> {
-  peers.play(clients, controller_starts + 10s, () => with Jobs = mailbox.new() {
+with Jobs = mailbox.new()
+
+fn play(clients: [Client], controller: concurrent fn()) -> Transcript {
+  peers.play(clients, 10s, () => {
     _ = listener.serve(
       "127.0.0.1",
       8090,
@@ -17,9 +21,13 @@ fn play(clients: [Client], controller_starts: Duration) -> Map<Text, Text> {
       _ => {},
       connection => handle_connection(edit connection),
       send_goodbye,
-      background: () => if tasks.sleep(controller_starts) is :woke { job_queue.drive_controller() },
+      background: controller,
     )
   })
+}
+
+fn start_after_a_second() {
+  if tasks.sleep(1s) is :woke { job_queue.drive_controller() }
 }
 
 // What each client receives if these jobs, each with its client's name, run in this order.
@@ -48,7 +56,7 @@ test "jobs that wait together run in the order they were queued" (arrivals: Arri
     client(names[at], [send(100 + 50 * turn, requests[at])])
   })
 
-  expect play(clients, controller_starts: 1s)
+  expect play(clients, start_after_a_second).heard
     == replies_to(order.map(at => (names[at][..], requests[at][..])))
 }
 
@@ -70,7 +78,7 @@ test "clients take turns, however far ahead one has sent" with fake_net {
     ("bob", read_a),
   ]
 
-  expect play(clients, controller_starts: 1s)
+  expect play(clients, start_after_a_second).heard
     == replies_to(turns + List.filled(47, ("ann", write_a)))
 }
 
@@ -81,7 +89,61 @@ test "a waiting job keeps its turn when its client leaves" with fake_net {
     client("bob", [send(300, read_a)]),
   ]
 
-  heard = play(clients, controller_starts: 1s)
+  heard = play(clients, start_after_a_second).heard
   expect heard.get("bob") == replies_to([("ann", write_a), ("bob", read_a)]).get("bob")
   expect heard.get("ann") == ""
+}
+
+const sigterm = FakeSignal { at_ms: 500 }
+
+// Whether the server closed every client's connection by this time, and reset none.
+fn Transcript.all_closed_by(self, at_ms: Int) -> Bool {
+  @heard.all(
+    (name, _) => @endings.get(name) is some(end) and end.kind == :ended and end.at_ms <= at_ms
+  )
+}
+
+test "a shutdown runs and answers the waiting jobs, and queues no more"
+    with fake_net, Signal = sigterm {
+  clients = [
+    client("ann", [send(100, write_a.repeat(5))]),
+    client("bob", [send(200, read_a), send(500, add_up)]),
+    client("cat", [send(300, write_b)]),
+    client("dan", [send(400, "job run 0"), send(300, " 0\n")]),
+  ]
+
+  transcript = play(clients, start_after_a_second)
+  var expected = replies_to([("ann", write_a), ("bob", read_a), ("cat", write_b)])
+  expected["dan"] = ""
+  expect transcript.heard == expected
+  expect transcript.all_closed_by(1500)
+}
+
+test "a shutdown waits for a client to read a long reply" with fake_net, Signal = sigterm {
+  request = "job shift_a {"0".repeat(200_000)} {"10".repeat(100_000)}\n"
+  clients = [client("ann", [Step { action: :limit_reads(10_000, 100) }, send(10, request)])]
+
+  transcript = play(clients, job_queue.drive_controller)
+  expect transcript.heard == replies_to([("ann", request)])
+  expect transcript.endings.get("ann") is some(end) and end.kind == :ended and end.at_ms > 1500
+}
+
+// Stands for a controller that has more waiting jobs than it can run in the time for shutting down.
+fn run_only_one_job() {
+  (ticket, job) = mailbox.receive(Jobs) else return
+  var scan_controller = Controller.new()
+  Jobs.reply(ticket, scan_controller.run(job))
+  _ = tasks.sleep(1h)
+}
+
+test "a shutdown that runs out of time still sends the replies to jobs that ran"
+    with fake_net, Signal = sigterm {
+  // The reply to ann's first job is held back, to be sent along with the next one.
+  clients = [client("ann", [send(100, write_a + add_up)]), client("bob", [send(200, read_a)])]
+
+  transcript = play(clients, run_only_one_job)
+  var expected = replies_to([("ann", write_a)])
+  expected["bob"] = ""
+  expect transcript.heard == expected
+  expect transcript.all_closed_by(sigterm.at_ms + 4000)
 }

@@ -1,10 +1,7 @@
-// Tries the built server on real sockets, with many clients and with the largest jobs. PROGRAM has
-// its path, and PORT a free port.
-import exec
+// Tries the built server on real sockets, with many clients and with the largest jobs.
 import net
-import settings
 import tasks
-import unix
+import ./harness
 
 const max_steps = 1_000_000
 
@@ -23,25 +20,10 @@ fn exchange(port: net.Port, requests: [Text]) -> List<Text> {
   received.utf8_lossy().lines().map(line => copy line)
 }
 
-fn field(reply: Str, name: Str) -> Text {
-  reply.words().filter_map(word => word.strip_prefix("{name}=")).first()
-    else panic("no {name} in {reply.first_bytes(100)}")
-}
-
-// Each client shifts its own number through the 8-bit chain, so after the first eight bits it has
-// to capture just what it put in. Returns the numbers of its jobs.
+// Returns the numbers of the client's jobs.
 fn run_client(port: net.Port, client: Int, jobs: Size, steps: Size) -> List<Int> {
-  inputs = client.to_radix(2, 8).repeat(steps / 8)
-  request = "job shift_{if client % 2 == 0 { "a" } else { "b" }} {"0".repeat(steps)} {inputs}\n"
-
-  var numbers = List<Int>()
-  for reply in exchange(port, List.filled(jobs, request)) {
-    if field(reply, "captured")[8..] != inputs[8..] { panic("client {client} got the wrong bits") }
-    numbers.push(field(reply, "job").to_int() else panic("no job number"))
-  }
-
-  if not numbers.is_sorted() { panic("client {client}'s jobs ran out of order") }
-  numbers
+  replies = exchange(port, List.filled(jobs, harness.request(client, steps)))
+  harness.job_numbers(client, steps, replies)
 }
 
 fn expect_too_long(port: net.Port, steps: Size) {
@@ -51,12 +33,8 @@ fn expect_too_long(port: net.Port, steps: Size) {
 }
 
 fn main() {
-  program = Env.get("PROGRAM") else panic("PROGRAM isn't set")
-  port = settings.port("PORT") else panic("PORT isn't set")
-  command = exec.any_program(program, ["--listen", "127.0.0.1:{port}"])
-  :started(server) = exec.start(command, exec.Start { output: :pipe, error: :inherit })
-    else panic("the server didn't start")
-  if Exec.stream(server, :output)?.next() is none { panic("the server didn't start") }
+  port = harness.port()
+  server = harness.start()
 
   // The first has too many steps, and the second's line is too long to read.
   expect_too_long(port, max_steps + 1)
@@ -75,9 +53,5 @@ fn main() {
     panic("a job was lost or ran twice")
   }
 
-  // On Windows, :term is a kill.
-  stopped = exec.stop(server, :term, 10s)
-  if stopped is not :exited(0) and Process.system() is not :windows {
-    panic("the server didn't stop cleanly")
-  }
+  harness.stop(server)
 }

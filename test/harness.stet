@@ -1,0 +1,51 @@
+// What the scripts share. PROGRAM has the built server's path, and PORT a free port.
+import exec
+import net
+import settings
+import unix
+
+pub fn port() -> net.Port { settings.port("PORT") else panic("PORT isn't set") }
+
+// Starts the server, and waits until it listens.
+pub fn start() -> exec.Child {
+  program = Env.get("PROGRAM") else panic("PROGRAM isn't set")
+  command = exec.any_program(program, ["--listen", "127.0.0.1:{port()}"])
+  :started(server) = exec.start(command, exec.Start { output: :pipe, error: :inherit })
+    else panic("the server didn't start")
+  if Exec.stream(server, :output)?.next() is none { panic("the server didn't start") }
+  server
+}
+
+pub fn stop(server: exec.Child) {
+  // On Windows, :term is a kill.
+  stopped = exec.stop(server, :term, 10s)
+  if stopped is not :exited(0) and Process.system() is not :windows {
+    panic("the server didn't stop cleanly")
+  }
+}
+
+fn inputs(client: Int, steps: Size) -> Text { client.to_radix(2, 8).repeat(steps / 8) }
+
+// A job that shifts the client's own number through the 8-bit chain, so after the first eight bits
+// it has to capture just what it put in.
+pub fn request(client: Int, steps: Size) -> Text {
+  "job shift_{if client % 2 == 0 { "a" } else { "b" }} {"0".repeat(steps)} {inputs(client, steps)}\n"
+}
+
+fn field(reply: Str, name: Str) -> Text {
+  reply.words().filter_map(word => word.strip_prefix("{name}=")).first()
+    else panic("no {name} in {reply.first_bytes(100)}")
+}
+
+// Checks the replies to a client's `request`s, and returns the numbers of its jobs.
+pub fn job_numbers(client: Int, steps: Size, replies: [Text]) -> List<Int> {
+  sent = inputs(client, steps)
+  var numbers = List<Int>()
+  for reply in replies {
+    if field(reply, "captured")[8..] != sent[8..] { panic("client {client} got the wrong bits") }
+    numbers.push(field(reply, "job").to_int() else panic("no job number"))
+  }
+
+  if not numbers.is_sorted() { panic("client {client}'s jobs ran out of order") }
+  numbers
+}
