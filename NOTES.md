@@ -37,4 +37,7 @@
 - A job with no steps just moves the controller to its start.
 - Lines end with LF or CR LF. A blank line is refused.
 - A client that is silent for a minute, or reads none of a waiting reply for a minute, is disconnected.
+- The server takes as many clients as its memory and open files have room for. When it's full, a new
+  client is told `busy`, unless it can take the place of one that hasn't sent a job yet, or is very
+  slow in sending one. Then that one is told `busy`.
 - Nothing is saved. After a restart the controller is in `reset`, and jobs count from 1 again.

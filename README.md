@@ -78,3 +78,4 @@ rows with `x` stand for two states each, one for `a` and one for `b`.
 - That jobs which wait together keep their order, and that clients take turns.
 - That a shutdown queues no more jobs, and answers those that ran, within the time that it has (see
   NOTES.md).
+- The `busy` reply, and the one-minute limits on silence and on unread replies.

@@ -3,7 +3,7 @@ import concurrency_check { Timing }
 import fake_net
 import system { FakeEnv }
 import test_peers { Client, Step }
-import server/scenarios { checkpoint, close, send_sigterm, write_bytes }
+import server/scenarios { checkpoint, close, send_sigterm, wait, write_bytes }
 import ./model { Model }
 import ./peers { client }
 
@@ -76,6 +76,30 @@ test "no step of a job runs until all of it has arrived" with scenarios {
   })
 }
 
+test "a line that's too long is refused after the replies to the jobs before it" with scenarios {
+  with_server(() => {
+    reply = write_bytes("ann", "job idle - -\njob idle {"0".repeat(2_001_000)}", 1s)
+    expect reply.bytes()
+      == "done job=1 from=reset path=0 captured=- end=idle\n"
+        + "error too_long the job has too many steps\n"
+    expect reply.is_closed()
+  })
+}
+
+test "a client is disconnected once it has been silent for a minute" with scenarios {
+  unfinished = each("", "job idle 0 0")
+  with_server(() => {
+    expect send("ann", "job reset - -\n").starts_with("done job=1 ")
+    wait(59s)
+    expect send("ann", "job reset - -\n{unfinished}").starts_with("done job=2 ")
+    expect not write_bytes("ann", "", 59s).is_closed()
+
+    last = write_bytes("ann", "", 2s)
+    expect last.is_closed() and last.bytes().is_empty()
+    expect send("bob", "job reset - -\n") == "done job=3 from=reset path=- captured=- end=reset\n"
+  })
+}
+
 test "a shutdown doesn't wait for an idle client" with scenarios {
   with_server(() => {
     expect send("ann", "job reset - -\n").starts_with("done job=1 ")
@@ -114,8 +138,8 @@ test "concurrent clients' replies match some sequential order of whole jobs" wit
 }
 
 // Runs the server beside scripted clients, and returns all that each one received.
-fn play(clients: [Client]) -> Map<Text, Text> {
-  peers.play(clients, 10s, () => {
+fn play(clients: [Client], time: Duration = 10s) -> Map<Text, Text> {
+  peers.play(clients, time, () => {
     with Env = FakeEnv { arguments: ["--listen", "127.0.0.1:8090"], trusts_arguments: true } {
       _ = main()
     }
@@ -168,4 +192,44 @@ test "a client that stops reading doesn't hold up the others" with fake_net {
   ])
 
   expect heard.get("bob") == "done job=2 from=shift_a path=- captured=0 end=shift_a\n"
+}
+
+// Plays a client that sends a long job and a short one, and reads nothing for this long. Returns
+// what it then receives, and what another client does afterward.
+fn pause_reading(pause: Duration) -> (Text, Text) {
+  bits = "0".repeat(200_000)
+  heard = play(
+    [
+      client("ann", [
+        Step { action: :limit_reads(0, 1) },
+        test_peers.send(10, "job shift_a {bits} {bits}\njob idle - -\n"),
+        Step { after_ms: pause.ms(), action: :limit_reads(1_000_000, 1) },
+      ]),
+      Client {
+        name: "bob",
+        steps: [
+          Step { after_ms: 70_000, action: :dial(8090) },
+          test_peers.send(0, "job run - -\n"),
+        ],
+      },
+    ],
+    time: 80s,
+  )
+
+  (heard.get("ann") else "", heard.get("bob") else "")
+}
+
+test "a client may leave a reply unread for just under a minute" with fake_net {
+  (ann, bob) = pause_reading(59s)
+  expect ann
+    == "done job=1 from=reset path=0100 captured={"0".repeat(200_000)} end=shift_a\n"
+      + "done job=2 from=shift_a path=110 captured=- end=idle\n"
+  expect bob.starts_with("done job=3 from=idle ")
+}
+
+test "a client that reads nothing for a minute is disconnected, and its next job doesn't run"
+    with fake_net {
+  (ann, bob) = pause_reading(62s)
+  expect not ann.contains("\n")
+  expect bob.starts_with("done job=2 from=shift_a ")
 }

@@ -12,12 +12,16 @@ import ./peers { Transcript, client }
 
 with Jobs = mailbox.new()
 
-fn play(clients: [Client], controller: concurrent fn()) -> Transcript {
-  peers.play(clients, 10s, () => {
+fn play(
+  clients: [Client],
+  controller: concurrent fn(),
+  max_connections: Int? = none,
+) -> Transcript {
+  peers.play(clients, 95s, () => {
     _ = listener.serve(
       "127.0.0.1",
       8090,
-      options,
+      listener.Options { ..options, max_connections },
       _ => {},
       connection => handle_connection(edit connection),
       send_goodbye,
@@ -92,6 +96,46 @@ test "a waiting job keeps its turn when its client leaves" with fake_net {
   heard = play(clients, start_after_a_second).heard
   expect heard.get("bob") == replies_to([("ann", write_a), ("bob", read_a)]).get("bob")
   expect heard.get("ann") == ""
+}
+
+test "a client that waits over a minute for its turn isn't disconnected" with fake_net {
+  transcript = play([client("ann", [send(100, write_a)])], () => {
+    if tasks.sleep(90s) is :woke { job_queue.drive_controller() }
+  })
+
+  expect transcript.heard == replies_to([("ann", write_a)])
+}
+
+const busy = "error busy the server has no room, so try again later\n"
+
+test "a full server says that it's busy, runs nothing of that client's, and serves it later"
+    with fake_net {
+  dial = Step { after_ms: 200, action: :dial(8090) }
+  clients = [
+    client("ann", [send(10, write_a), send(400, add_up)]),
+    client("bob", [send(20, write_b), Step { after_ms: 500, action: :close }]),
+    Client { name: "cat", steps: [dial, send(0, write_b)] },
+    Client { name: "dan", steps: [Step { ..dial, after_ms: 1000 }, send(0, read_a)] },
+  ]
+
+  transcript = play(clients, job_queue.drive_controller, max_connections: 2)
+  var expected = replies_to([("ann", write_a), ("bob", write_b), ("ann", add_up), ("dan", read_a)])
+  expected["cat"] = busy
+  expect transcript.heard == expected
+  expect transcript.endings.get("cat") is some(end) and end.kind == :ended and end.at_ms < 1000
+}
+
+test "a client that has sent nothing gives up its place in a full server" with fake_net {
+  clients = [
+    client("ann", []),
+    Client { name: "bob", steps: [Step { after_ms: 6000, action: :dial(8090) }, send(0, write_a)] },
+  ]
+
+  transcript = play(clients, job_queue.drive_controller, max_connections: 1)
+  var expected = replies_to([("bob", write_a)])
+  expected["ann"] = busy
+  expect transcript.heard == expected
+  expect transcript.endings.get("ann") is some(end) and end.at_ms < 7000
 }
 
 const sigterm = FakeSignal { at_ms: 500 }

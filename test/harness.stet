@@ -7,10 +7,10 @@ import unix
 pub fn port() -> net.Port { settings.port("PORT") else panic("PORT isn't set") }
 
 // Starts the server, and waits until it listens.
-pub fn start() -> exec.Child {
+pub fn start(limits: List<exec.ResourceLimit> = []) -> exec.Child {
   program = Env.get("PROGRAM") else panic("PROGRAM isn't set")
   command = exec.any_program(program, ["--listen", "127.0.0.1:{port()}"])
-  :started(server) = exec.start(command, exec.Start { output: :pipe, error: :inherit })
+  :started(server) = exec.start(command, exec.Start { output: :pipe, error: :inherit, limits })
     else panic("the server didn't start")
   if Exec.stream(server, :output)?.next() is none { panic("the server didn't start") }
   server
