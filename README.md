@@ -63,7 +63,8 @@ rows with `x` stand for two states each, one for `a` and one for `b`.
 ## What's proved
 - Five steps with the mode bit set reach `reset` from any state.
 - The path in a job's report leads from the controller's current state to the job's start, and no
-  shorter path exists. One is always found.
+  shorter path exists. One is always found. Of equally short paths, it's the one with mode 0 at the
+  first difference.
 - Running a job clocks that path, then all of the job's steps in order, and nothing else.
 - A job's report has exactly the bits that its steps captured. The inserted path captures none.
 - An inserted path never stays in a state, and never goes through `reset` on its way elsewhere.

@@ -1,7 +1,7 @@
 // The simulated scan controller, which runs one job at a time.
 import ./device { Device, is_shift }
 import ./machine { State, walk }
-import ./routing
+import ./routing { avoids_reset, never_stays, wins_tie }
 
 // What a job drives on one clock: the mode bit, and the bit that it offers to the scan chain.
 pub data Step { mode: Bool, input: Bool }
@@ -76,6 +76,15 @@ pub fn Controller.run(edit self, job: Job) -> Report {
   claim every other: List<Bool> {
     if walk(result.from, other) == job.start { result.path.size <= other.size }
   }
+
+  // Of equally short paths, it's the one with the mode bit clear at the first difference.
+  claim every other: List<Bool> {
+    if walk(result.from, other) == job.start and other.size == result.path.size {
+      wins_tie(result.path, other)
+    }
+  }
+
+  claim never_stays(result.from, result.path) and avoids_reset(result.from, result.path)
 
   // That path is clocked, then the whole job, and nothing else.
   claim @hardware == after_all(at_start, job.steps) and result.end == @hardware.state

@@ -1,8 +1,27 @@
 // Finds the shortest path between two states. It knows nothing of the machine but `machine.next`.
 import ./machine { State, next, walk }
 
-// Returns the mode bits that lead from `from` to `to` in the fewest clocks. Where paths tie, it
-// takes the one with the mode bit clear at the first clock where they differ.
+// Whether every clock moves to another state. One that stays might shift the chain or run the
+// device.
+pub spec fn never_stays(from: State, path: [Bool]) -> Bool {
+  every at in 0..path.size {
+    next(walk(from, path[..at]), path[at]) != walk(from, path[..at])
+  }
+}
+
+// Whether the path keeps out of reset, which would wipe the device, on its way to somewhere else.
+pub spec fn avoids_reset(from: State, path: [Bool]) -> Bool {
+  every at in 1..path.size { walk(from, path[..at]) != :reset }
+}
+
+// Whether, of two equally long paths, `path` has the mode bit clear at their first difference.
+pub spec fn wins_tie(path: [Bool], other: [Bool]) -> Bool {
+  path.size == other.size and every at in 0..path.size {
+    if path[..at] == other[..at] and path[at] != other[at] { not path[at] }
+  }
+}
+
+// Returns the mode bits that lead from `from` to `to` in the fewest clocks.
 pub fn shortest_path(from: State, to: State) -> List<Bool> {
   // It arrives, and no shorter path does.
   claim walk(from, result) == to
@@ -12,13 +31,13 @@ pub fn shortest_path(from: State, to: State) -> List<Bool> {
     no_shortcut(from, other)
   }
 
-  // It never stays in a state, where it might shift the chain or run the device.
-  claim every at in 0..result.size {
-    next(walk(from, result[..at]), result[at]) != walk(from, result[..at])
+  claim every other: List<Bool> {
+    if walk(from, other) == to and other.size == result.size { wins_tie(result, other) }
+  } by {
+    tie_is_won(from, to, result, other)
   }
 
-  // It never wipes the device by going through reset on its way to somewhere else.
-  claim every at in 1..result.size { walk(from, result[..at]) != :reset }
+  claim never_stays(from, result) and avoids_reset(from, result)
 
   claim terminates
   claim never panics
@@ -28,6 +47,7 @@ pub fn shortest_path(from: State, to: State) -> List<Bool> {
     invariant walk(from, path) == state
     invariant path.size + distance(state, to) == distance(from, to)
     invariant path.is_empty() or state == to or state != :reset
+    invariant sets_only_when_needed(from, to, path)
     decreases distance(state, to)
 
     mode = first_mode(state, to)
@@ -42,6 +62,7 @@ pub fn shortest_path(from: State, to: State) -> List<Bool> {
 fn first_mode(from: State, to: State) -> Bool {
   claim if from != to { distance(next(from, result), to) + 1 == distance(from, to) }
   claim if from != to and to != :reset { next(from, result) != :reset }
+  claim if result { distance(next(from, false), to) >= distance(from, to) }
 
   distance(next(from, true), to) < distance(next(from, false), to)
 }
@@ -69,4 +90,33 @@ fn distances_to(to: State) -> List<u8> {
 // One clock adds at most one to a distance, so no path is shorter than the table says.
 proof fn no_shortcut(from: State, modes: [Bool]) {
   claim distance(from, walk(from, modes)) <= modes.size
+}
+
+// Whether the path only sets the mode bit where clearing it wouldn't have led nearer to `to`.
+spec fn sets_only_when_needed(from: State, to: State, path: [Bool]) -> Bool {
+  every at in 0..path.size {
+    if path[at] {
+      distance(next(walk(from, path[..at]), false), to) + at >= distance(from, to)
+    }
+  }
+}
+
+// A path that clears the mode bit where `path` had to set it can't arrive as soon.
+proof fn tie_is_won(from: State, to: State, path: [Bool], other: [Bool]) {
+  require sets_only_when_needed(from, to, path)
+  claim if walk(from, other) == to and other.size == path.size == distance(from, to) {
+    wins_tie(path, other)
+  }
+
+  prove every at in 0..other.size {
+    distance(next(walk(from, other[..at]), other[at]), walk(from, other)) < other.size - at
+  } by {
+    walk_in_two(from, other, at + 1)
+    no_shortcut(walk(from, other[..at + 1]), other[at + 1..])
+  }
+}
+
+proof fn walk_in_two(from: State, modes: [Bool], at: Int) {
+  require 0 <= at <= modes.size
+  claim walk(from, modes) == walk(walk(from, modes[..at]), modes[at..])
 }
