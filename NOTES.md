@@ -35,7 +35,7 @@
 - An inserted path is clocked like any other steps, with the input bit 0. So if it goes through a
   load or a store state, the device loads or stores.
 - A job with no steps just moves the controller to its start.
-- Lines end with LF or CR LF. A blank line is refused.
+- Lines end with LF or CR LF. Any run of ASCII white space separates words. A blank line is refused.
 - A client that is silent for a minute, or reads none of a waiting reply for a minute, is disconnected.
 - The server takes as many clients as its memory and open files have room for. When it's full, a new
   client is told `busy`, unless it can take the place of one that hasn't sent a job yet, or is very

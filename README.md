@@ -68,11 +68,14 @@ rows with `x` stand for two states each, one for `a` and one for `b`.
 - Running a job clocks that path, then all of the job's steps in order, and nothing else.
 - A job's report has exactly the bits that its steps captured. The inserted path captures none.
 - An inserted path never stays in a state, and never goes through `reset` on its way elsewhere.
+- A line that's accepted gives the start that it names, and pairs each mode bit with the input bit
+  at the same position. Every well-formed job of up to 1,000,000 steps is read, and no longer one.
+- A report is written as exactly one line, with each field in its place.
 
 ## What's only tested
 - What a single clock does: that the table and the device are as described above. They're compared
   with a separate plain model.
-- Reading a line into a job, and writing its report as a line.
+- Which code a refused line gets.
 - That jobs run one at a time in the order they were queued, and that each report goes to the
   client that sent the job. One task owns the controller. Simulated clients race, split their lines,
   hang up and stop reading, and a hundred real ones run against the built server.

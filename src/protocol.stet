@@ -20,8 +20,31 @@ pub table Refusal | explanation: Str {
   busy            | "the server has no room, so try again later"
 }
 
+// The digits of a field of bits, as it's written in a request.
+spec fn digits_of(field: [u8]) -> [u8] {
+  if field == "-" { [] } else { field }
+}
+
+// Whether these words ask for this job, with each mode bit beside the input bit at its position.
+spec fn asks_for(words: [[u8]], job: Job) -> Bool {
+  words.size == 4
+    and words[0] == "job"
+    and words[1] == job.start.name
+    and spells(digits_of(words[2]), job.steps.map(step => step.mode))
+    and spells(digits_of(words[3]), job.steps.map(step => step.input))
+}
+
 // Reads `job START MODES INPUTS`.
 pub fn parse_job(line: [u8]) -> Job fails Refusal {
+  claim if succeeds {
+    asks_for(line.word_list(), result) and result.steps.size <= 1_000_000
+  }
+
+  // A line that asks for a job of an allowed size is never refused.
+  claim every job: Job {
+    if asks_for(line.word_list(), job) and job.steps.size <= 1_000_000 { succeeds }
+  }
+
   text = line.utf8() else fail Refusal.bad_request
 
   // The words are counted first, since a list of a million short ones would dwarf the line.
@@ -40,7 +63,8 @@ spec fn spells(digits: [u8], bits: [Bool]) -> Bool {
 }
 
 fn parse_bits(word: Str) -> List<Bool> fails Refusal {
-  claim if succeeds and word != no_bits { spells(word, result) }
+  claim if succeeds { spells(digits_of(word), result) }
+  claim succeeds == every digit in digits_of(word) { digit is '0' | '1' }
 
   if word == no_bits { return [] }
   if not word.bytes.all(digit => digit is '0' | '1') { fail Refusal.bad_bits }
@@ -53,13 +77,38 @@ fn pair_up(modes: [Bool], inputs: [Bool]) -> List<Step> fails Refusal {
   List.filled_by(modes.size, at => Step { mode: modes[at], input: inputs[at] })
 }
 
+// A field of bits, as it's written in a reply.
+spec fn field_for(bits: [Bool]) -> [u8] {
+  if bits.is_empty() {
+    "-"
+  } else {
+    bits.map(bit => if bit { u8('1') } else { u8('0') })
+  }
+}
+
 pub fn report_line(report: Report) -> Text {
+  claim result.bytes
+    == "done job=".bytes
+      + signed_decimal(report.number)
+      + " from=".bytes
+      + report.from.name.bytes
+      + " path=".bytes
+      + field_for(report.path)
+      + " captured=".bytes
+      + field_for(report.captured)
+      + " end=".bytes
+      + report.end.name.bytes
+      + "\n".bytes
+
+  // A reply is never two lines, or its client would take the second for its next job's reply.
+  claim result.bytes.count_of('\n') == 1
+
   inserted = "from={report.from.name} path={format_bits(report.path)}"
   "done job={report.number} {inserted} captured={format_bits(report.captured)} end={report.end.name}\n"
 }
 
 fn format_bits(bits: [Bool]) -> Text {
-  claim if bits.is_empty() { result == no_bits } else { spells(result, bits) }
+  claim result.bytes == field_for(bits)
 
   if bits.is_empty() { return no_bits }
   var digits = ""
