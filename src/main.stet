@@ -9,8 +9,13 @@ import net
 import tasks
 import server/listener
 import server/mailbox
+import ./controller { Controller }
 import ./job_queue { Jobs }
 import ./talk
+
+// Only the queue's task runs jobs, and only a client's own connection queues them.
+claim never uses Controller.run except [job_queue.drive_controller]
+claim never uses job_queue.submit except [talk.handle_connection]
 
 data Options is cli.Cli {
   listen: net.Address,  // where clients connect

@@ -1,7 +1,7 @@
 // Handles one connection: it reads each job, queues it, and sends back that job's report.
 import net
 import tasks
-import server/listener
+import server/listener { Connection }
 import ./job_queue
 import ./protocol { max_line_size }
 
@@ -12,7 +12,35 @@ pub const options: listener.Options = listener.Options {
   limits: tasks.Limits { cpu: :per_slice(10s), memory: (1 << 20) + 16 * max_line_size },
 }
 
-pub fn handle_connection(edit connection: listener.Connection) {
+pub fn handle_connection(edit connection: Connection) {
+  // A job is queued only for the line that was just read, once, and never during a shutdown.
+  claim before job_queue.submit(job) {
+    last Connection.read_line(_, _) returned line
+      and protocol.parse_job(line) returns asked
+      and asked == job
+  }
+
+  claim before job_queue.submit(_) {
+    job_queue.submit.calls.size + 1 == Connection.read_line.calls.size
+  }
+
+  claim before job_queue.submit(_) { last listener.is_draining() returned false }
+
+  // Each line is answered before the next is read, with its own job's report or its own refusal.
+  claim before Connection.read_line(_, _) {
+    Connection.send.calls.size == Connection.read_line.calls.size
+  }
+
+  claim before Connection.send(_, reply) {
+    if job_queue.submit.calls.size == Connection.read_line.calls.size {
+      last job_queue.submit(_) returned report and reply == protocol.report_line(report).bytes
+    } else {
+      last Connection.read_line(_, _) returned line
+        and protocol.parse_job(line) fails refusal
+        and reply == protocol.refusal_line(refusal).bytes
+    }
+  }
+
   loop {
     connection.mark_idle()  // A shutdown doesn't wait for a connection that is between jobs.
     line = connection.read_line(max_line_size)
