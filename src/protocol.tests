@@ -22,3 +22,10 @@ test "a job may have a million steps, and no more" {
   expect parse_job("job select_run {most} {most}").steps.size == 1_000_000
   expect parse_job("job idle {most}0 {most}0") fails :too_long
 }
+
+test "the largest job's line is short enough to be read, whatever its start" {
+  most = "0".repeat(1_000_000)
+  for start in State.all {
+    expect "job {start.name} {most} {most}".size <= max_line_size
+  }
+}

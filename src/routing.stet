@@ -47,7 +47,7 @@ pub fn shortest_path(from: State, to: State) -> List<Bool> {
     invariant walk(from, path) == state
     invariant path.size + distance(state, to) == distance(from, to)
     invariant path.is_empty() or state == to or state != :reset
-    invariant sets_only_when_needed(from, to, path)
+    invariant sets_only_when_needed(from, to, path)  // This is why it wins ties.
     decreases distance(state, to)
 
     mode = first_mode(state, to)
