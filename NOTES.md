@@ -8,9 +8,9 @@
 - **What is on the other end of the scan chain?** SPEC.md doesn't say which clocks capture a bit, or
   what the bit is. The simulated device is a stand-in too.
 - **How long may a shutdown take?** SPEC.md doesn't say, so it gets 4 s. Rule 6 only holds for the
-  replies that can be delivered in that time. It was enough for 200 clients with the largest jobs,
-  but with 1,000, some jobs ran and their replies were cut off. A longer time would also let one
-  stalled client hold up a restart for longer.
+  replies that can be delivered in that time. In a trial with the largest jobs, that was just enough
+  for 200 clients. With 1,000, some jobs ran and their replies were cut off. A longer time would let
+  one stalled client hold up a restart for longer.
 
 ## Rules that must always hold
 1. My job starts in the state that I declared, whatever the job before it left behind.
@@ -24,7 +24,8 @@
 - A job is queued when the server has read its whole line. A client may send jobs ahead, but its
   next line is only read once its last job has run, so clients take turns.
 - A client that sends far ahead has to read its replies as it goes. The server reads no more from it
-  while its replies are backed up.
+  while its replies are backed up. Short replies may be held back and sent together, while more of
+  its jobs have already arrived.
 - A job that has been queued runs even if its client hangs up, and then its bits go to nobody. A line
   with no line ending doesn't run.
 - After SIGTERM no more jobs are queued, even ones that were sent before it. Those in the queue run

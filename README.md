@@ -61,25 +61,43 @@ rows with `x` stand for two states each, one for `a` and one for `b`.
 | `run` | `run` | `idle` | Staying adds A to B, modulo 256 |
 
 ## What's proved
+About the machine and one job, for the table in src/machine.stet:
 - Five steps with the mode bit set reach `reset` from any state.
 - The path in a job's report leads from the controller's current state to the job's start, and no
   shorter path exists. One is always found. Of equally short paths, it's the one with mode 0 at the
   first difference.
+- That path never stays in a state, and never goes through `reset` on its way elsewhere.
 - Running a job clocks that path, then all of the job's steps in order, and nothing else.
 - A job's report has exactly the bits that its steps captured. The inserted path captures none.
-- An inserted path never stays in a state, and never goes through `reset` on its way elsewhere.
+
+About the lines, once one has been read:
 - A line that's accepted gives the start that it names, and pairs each mode bit with the input bit
-  at the same position. Every well-formed job of up to 1,000,000 steps is read, and no longer one.
+  at the same position. Every well-formed job of up to 1,000,000 steps is accepted, and no longer
+  one.
 - A report is written as exactly one line, with each field in its place.
+
+About a connection:
+- A job is only queued for the line that was just read, and only once. None is queued after the
+  connection has seen that the server is shutting down.
+- Before the next line is read, a reply is handed over for sending. It's the report that the queue
+  returned for that line's job, or the refusal if the line isn't a job.
+- Only the queue's task runs jobs, and only connections queue them.
+
+The proofs stop at the queue and at the sockets, which are Stet's libraries. They don't say that the
+queue keeps its order or returns the right report, or that a reply arrives. Those are tested.
 
 ## What's only tested
 - What a single clock does: that the table and the device are as described above. They're compared
   with a separate plain model.
-- Which code a refused line gets.
-- That jobs run one at a time in the order they were queued, and that each report goes to the
-  client that sent the job. One task owns the controller. Simulated clients race, split their lines,
-  hang up and stop reading, and a hundred real ones run against the built server.
-- That jobs which wait together keep their order, and that clients take turns.
-- That a shutdown queues no more jobs, and answers those that ran, within the time that it has (see
+- Splitting a client's bytes into lines, that the largest job fits in one, and which code a refused
+  line gets.
+- That jobs run one at a time on one controller, and that each report goes to the client that sent
+  the job. Simulated clients race, split their lines, hang up and stop reading, and a hundred real
+  ones run against the built server.
+- That jobs which wait together run in the order they were queued, and that clients take turns when
+  one has sent far ahead.
+- That a shutdown runs the waiting jobs and answers those that ran, both in simulation and with
+  thirty real clients sending back to back. Replies that can't be delivered in its 4 s are lost (see
   NOTES.md).
-- The `busy` reply, and the one-minute limits on silence and on unread replies.
+- The `busy` reply when there's no room for another connection, and the one-minute limits on silence
+  and on unread replies. Running short of memory isn't tested.

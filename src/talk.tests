@@ -1,5 +1,5 @@
 // Work takes no simulated time, so under the real main a job seldom waits in the queue. These tests
-// serve connections as main does, but start the controller late, so that jobs pile up.
+// serve connections as main does, but can start the controller late, so that jobs pile up.
 import fake_net
 import test_peers { Client, Step, send }
 import server/fakes { FakeSignal }
