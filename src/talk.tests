@@ -34,6 +34,14 @@ fn start_after_a_second() {
   if tasks.sleep(1s) is :woke { job_queue.drive_controller() }
 }
 
+// Stands for a controller that has so many waiting jobs that the second one's turn never comes.
+fn run_only_one_job() {
+  (ticket, job) = mailbox.receive(Jobs) else return
+  var scan_controller = Controller.new()
+  Jobs.reply(ticket, scan_controller.run(job))
+  _ = tasks.sleep(1h)
+}
+
 // What each client receives if these jobs, each with its client's name, run in this order.
 fn replies_to(jobs: [(Str, Str)]) -> Map<Text, Text> {
   var plain = Model {}, replies = Map<Text, Text>()
@@ -106,6 +114,12 @@ test "a client that waits over a minute for its turn isn't disconnected" with fa
   expect transcript.heard == replies_to([("ann", write_a)])
 }
 
+test "a reply doesn't wait for the client's next job to have its turn" with fake_net {
+  give_up = Step { after_ms: 1000, action: :close }
+  transcript = play([client("ann", [send(100, write_a + add_up), give_up])], run_only_one_job)
+  expect transcript.heard == replies_to([("ann", write_a)])
+}
+
 const busy = "error busy the server has no room, so try again later\n"
 
 test "a full server says that it's busy, runs nothing of that client's, and serves it later"
@@ -170,14 +184,6 @@ test "a shutdown waits for a client to read a long reply" with fake_net, Signal 
   transcript = play(clients, job_queue.drive_controller)
   expect transcript.heard == replies_to([("ann", request)])
   expect transcript.endings.get("ann") is some(end) and end.kind == :ended and end.at_ms > 1500
-}
-
-// Stands for a controller that has more waiting jobs than it can run in the time for shutting down.
-fn run_only_one_job() {
-  (ticket, job) = mailbox.receive(Jobs) else return
-  var scan_controller = Controller.new()
-  Jobs.reply(ticket, scan_controller.run(job))
-  _ = tasks.sleep(1h)
 }
 
 test "a shutdown that runs out of time still sends the replies to jobs that ran"
