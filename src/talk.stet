@@ -41,6 +41,11 @@ pub fn handle_connection(edit connection: Connection) {
     }
   }
 
+  // No reply is held back while the connection waits in the queue, which may be long.
+  claim before job_queue.submit(_) {
+    after Connection.send(_, _) returned _ { Connection.flush returned _ }
+  }
+
   loop {
     connection.mark_idle()  // A shutdown doesn't wait for a connection that is between jobs.
     line = connection.read_line(max_line_size)
