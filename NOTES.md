@@ -22,12 +22,12 @@
 
 ## Other rules
 - A job is queued when the server has read its whole line. A client may send jobs ahead, but its
-  next line is only read once its last job has run, so clients take turns.
+  next line is only read once its last job's reply has been sent, so clients take turns.
 - A client that sends far ahead has to read its replies as it goes. The server reads no more from it
-  while its replies are backed up. Short replies may be held back and sent together, while more of
-  its jobs have already arrived.
-- A job that has been queued runs even if its client hangs up, and then its bits go to nobody. A line
-  with no line ending doesn't run.
+  while its replies are backed up.
+- A job that has been queued runs even if its client hangs up, and then its bits go to nobody. The
+  lines that it sent ahead are dropped once a reply can't be sent. A client that only closes its
+  sending side has them all run and answered. A line with no line ending doesn't run.
 - After SIGTERM no more jobs are queued, even ones that were sent before it. Those in the queue run
   and are answered, and then the connections are closed with no message. After 4 s the server stops
   regardless.

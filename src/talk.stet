@@ -61,9 +61,10 @@ pub fn handle_connection(edit connection: Connection) {
     }
 
     // This only fails as the server stops. The job may have run, so a refusal could be untrue. And
-    // `aborted` would lose any replies that `send` is still holding back.
+    // `aborted` would reset the connection, and lose any replies that are still on their way.
     report = job_queue.submit(job) catch _ { fail listener.EndReason.draining }
     connection.send(protocol.report_line(report))
+    connection.flush()
   }
 }
 

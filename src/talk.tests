@@ -1,5 +1,6 @@
 // Work takes no simulated time, so under the real main a job seldom waits in the queue. These tests
-// serve connections as main does, but can start the controller late, so that jobs pile up.
+// serve connections as main does, but can start the controller late or slow it, so that jobs pile
+// up.
 import fake_net
 import test_peers { Client, Step, send }
 import server/fakes { FakeSignal }
@@ -32,6 +33,15 @@ fn play(
 
 fn start_after_a_second() {
   if tasks.sleep(1s) is :woke { job_queue.drive_controller() }
+}
+
+// Stands for a controller whose jobs each take this long.
+fn run_slowly(job_time: Duration) {
+  var scan_controller = Controller.new()
+  job_queue.serve(job => {
+    _ = tasks.sleep(job_time)
+    scan_controller.run(job)
+  })
 }
 
 // Stands for a controller that has so many waiting jobs that the second one's turn never comes.
@@ -90,7 +100,8 @@ test "clients take turns, however far ahead one has sent" with fake_net {
     ("bob", read_a),
   ]
 
-  expect play(clients, start_after_a_second).heard
+  // A job takes longer than a slow write, so each client is back in the queue for its next turn.
+  expect play(clients, () => run_slowly(500ms)).heard
     == replies_to(turns + List.filled(47, ("ann", write_a)))
 }
 
@@ -188,7 +199,6 @@ test "a shutdown waits for a client to read a long reply" with fake_net, Signal 
 
 test "a shutdown that runs out of time still sends the replies to jobs that ran"
     with fake_net, Signal = sigterm {
-  // The reply to ann's first job is held back, to be sent along with the next one.
   clients = [client("ann", [send(100, write_a + add_up)]), client("bob", [send(200, read_a)])]
 
   transcript = play(clients, run_only_one_job)
