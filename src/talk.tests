@@ -207,3 +207,16 @@ test "a shutdown that runs out of time still sends the replies to jobs that ran"
   expect transcript.heard == expected
   expect transcript.all_closed_by(sigterm.at_ms + 4000)
 }
+
+test "a shutdown with a long queue starts no job too late to answer it"
+    with fake_net, Signal = sigterm {
+  // The queue holds 5 s of work, and each reply takes half a second to read.
+  request = "job shift_a {"0".repeat(50_000)} {"10".repeat(25_000)}\n"
+  steps = [Step { action: :limit_reads(10_000, 100) }, send(10, request)]
+  clients = List.filled_by(10, at => client("client-{at}", steps))
+
+  transcript = play(clients, () => run_slowly(500ms))
+  answered = transcript.heard.count((_, heard) => heard.ends_with("\n"))
+  expect answered == Jobs.reply.calls.size
+  expect transcript.all_closed_by(sigterm.at_ms + 4000)
+}
