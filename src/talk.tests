@@ -220,3 +220,30 @@ test "a shutdown with a long queue starts no job too late to answer it"
   expect answered == Jobs.reply.calls.size
   expect transcript.all_closed_by(sigterm.at_ms + 4000)
 }
+
+type Digit = u8 where it <= 9
+data Load { sent_at: Digit, size: Digit, jobs_ahead: Digit }
+type Loads = List<Load> where 8 <= it.size <= 10  // The simulated server has room for ten.
+
+test "a shutdown answers every job that ran, whatever the load" (loads: Loads, slowness: Digit)
+    with fake_net, Signal = sigterm {
+  // A job takes up to half a second to run, and its reply as long again to read.
+  clients = List.filled_by(loads.size, at => {
+    bits = "0".repeat(1 + 10_000 * Int(loads[at].size))
+    requests = "job shift_a {bits} {bits}\n".repeat(1 + Int(loads[at].jobs_ahead) % 3)
+    client("client-{at}", [
+      Step { action: :limit_reads(20_000, 100) },
+      send(50 * Int(loads[at].sent_at), requests),
+    ])
+  })
+
+  transcript = play(clients, () => run_slowly(500ms - 50ms * Int(slowness)))
+  var answered = 0
+  for _, heard in transcript.heard {
+    expect heard.is_empty() or heard.ends_with(" end=shift_a\n")
+    answered += heard.lines().size
+  }
+
+  expect answered == Jobs.reply.calls.size
+  expect transcript.all_closed_by(sigterm.at_ms + 4000)
+}
