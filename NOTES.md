@@ -7,10 +7,10 @@
   table, but src/device.stet, the tests' model and README.md name its states too.
 - **What is on the other end of the scan chain?** SPEC.md doesn't say which clocks capture a bit, or
   what the bit is. The simulated device is a stand-in too.
-- **How long may a shutdown take?** SPEC.md doesn't say, so it gets 4 s. Rule 6 only holds for the
-  replies that can be delivered in that time. In a trial with the largest jobs, that was just enough
-  for 200 clients. With 1,000, some jobs ran and their replies were cut off. A longer time would let
-  one stalled client hold up a restart for longer.
+- **How long may a shutdown take?** SPEC.md doesn't say, so it gets 4 s, and jobs only start in the
+  first of them. Rule 6 holds for the replies that can be delivered in the rest. A client that stops
+  reading loses its reply. So, rarely, may one of over a thousand that are all still sending the
+  largest jobs. A longer time would let one stalled client hold up a restart for longer.
 
 ## Rules that must always hold
 1. My job starts in the state that I declared, whatever the job before it left behind.
@@ -28,9 +28,9 @@
 - A job that has been queued runs even if its client hangs up, and then its bits go to nobody. The
   lines that it sent ahead are dropped once a reply can't be sent. A client that only closes its
   sending side has them all run and answered. A line with no line ending doesn't run.
-- After SIGTERM no more jobs are queued, even ones that were sent before it. Those in the queue run
-  and are answered, and then the connections are closed with no message. After 4 s the server stops
-  regardless.
+- After SIGTERM no more jobs are queued, even ones that were sent before it. Those in the queue go
+  on being run and answered for 1 s, and any that are left then don't run. The connections are closed
+  with no message. After 4 s the server stops regardless.
 - If a connection ends with no whole reply to a job, that job may or may not have run.
 - Of two equally short paths, the one with mode 0 at the first difference is inserted.
 - An inserted path is clocked like any other steps, with the input bit 0. So if it goes through a

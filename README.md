@@ -96,8 +96,8 @@ queue keeps its order or returns the right report, or that a reply arrives. Thos
   ones run against the built server.
 - That jobs which wait together run in the order they were queued, and that clients take turns when
   one has sent far ahead.
-- That a shutdown runs the waiting jobs and answers those that ran, both in simulation and with
-  thirty real clients sending back to back. Replies that can't be delivered in its 4 s are lost (see
-  NOTES.md).
+- That a shutdown runs the waiting jobs for a second, starts none after that, and answers those that
+  ran. That's simulated under generated loads, and thirty real clients send back to back. Replies
+  that can't be delivered in its 4 s are lost (see NOTES.md).
 - The `busy` reply when there's no room for another connection, and the one-minute limits on silence
   and on unread replies. Running short of memory isn't tested.

@@ -6,7 +6,7 @@ import ./job_queue
 import ./protocol { max_line_size }
 
 pub const options: listener.Options = listener.Options {
-  shutdown_timeout: 4s,
+  shutdown_timeout: job_queue.time_for_last_jobs + 3s,  // The rest is for their replies.
   files_per_connection: 0,
   memory_per_connection: 5 * max_line_size,  // The largest job was measured at about 10 MB.
   limits: tasks.Limits { cpu: :per_slice(10s), memory: (1 << 20) + 16 * max_line_size },

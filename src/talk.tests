@@ -218,6 +218,7 @@ test "a shutdown with a long queue starts no job too late to answer it"
   transcript = play(clients, () => run_slowly(500ms))
   answered = transcript.heard.count((_, heard) => heard.ends_with("\n"))
   expect answered == Jobs.reply.calls.size
+  expect answered == 3  // These start within a second of SIGTERM.
   expect transcript.all_closed_by(sigterm.at_ms + 4000)
 }
 
