@@ -81,10 +81,18 @@ About a connection:
   connection has seen that the server is shutting down.
 - Before the next line is read, a reply is handed over for sending. It's the report that the queue
   returned for that line's job, or the refusal if the line isn't a job.
-- Only the queue's task runs jobs, and only connections queue them.
+- Every report that the queue returns is handed over, and none is still held back when that client's
+  next job is queued.
+- While it's being served, only whole lines are read from it, and only those replies are written.
 
-The proofs stop at the queue and at the sockets, which are Stet's libraries. They don't say that the
-queue keeps its order or returns the right report, or that a reply arrives. Those are tested.
+About the two ends of the queue:
+- Only connections queue jobs, and each goes into the queue once, unchanged.
+- Only the queue's task runs jobs. Each one that it's handed is run once, unchanged, and answered
+  with that run's report.
+
+The proofs stop at the sockets and at the queue itself, which is a library's mailbox and
+`job_queue.serve`. They don't say that the queue keeps its order, hands each job over once or returns
+the right report, or that a reply arrives. Those are tested.
 
 ## What's only tested
 - What a single clock does: that the table and the device are as described above. They're compared
@@ -96,6 +104,7 @@ queue keeps its order or returns the right report, or that a reply arrives. Thos
   ones run against the built server.
 - That jobs which wait together run in the order they were queued, and that clients take turns when
   one has sent far ahead.
+- That a refused line closes the connection.
 - That a shutdown runs the waiting jobs for a second, starts none after that, and answers those that
   ran. That's simulated under generated loads, and thirty real clients send back to back. Replies
   that can't be delivered in its 4 s are lost (see NOTES.md).

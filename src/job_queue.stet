@@ -13,7 +13,14 @@ pub const time_for_last_jobs = 1s
 
 pub fn drive_controller() {
   var scan_controller = Controller.new()
-  serve(job => scan_controller.run(job))
+  serve(job => {
+    // Each job from the queue runs once, as it is, and is answered with its own report.
+    claim Controller.run.calls.size == 1
+    claim before Controller.run(_, started) { started == job }
+    claim last Controller.run(_, _) returned report and result == report
+
+    scan_controller.run(job)
+  })
 }
 
 // Runs the queued jobs one at a time, oldest first, until it's canceled or the time for the last
@@ -28,4 +35,13 @@ pub fn serve(run: fn(take Job) -> Report) {
 }
 
 // Queues a job, and waits for its report.
-pub fn submit(take job: Job) -> Report { mailbox.call(Jobs, job) }
+pub fn submit(take job: Job) -> Report {
+  // The job is queued once, as it is, and the report is the one that the queue returned.
+  claim mailbox.call.calls.size == 1
+  claim before mailbox.call<Job, Report>(_, queued, _) { queued == job }
+  claim if succeeds {
+    last mailbox.call<Job, Report>(_, _, _) returned report and result == report
+  }
+
+  mailbox.call(Jobs, job)
+}

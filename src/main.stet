@@ -16,6 +16,8 @@ import ./talk
 // Only the queue's task runs jobs, and only a client's own connection queues them.
 claim never uses Controller.run except [job_queue.drive_controller]
 claim never uses job_queue.submit except [talk.handle_connection]
+claim never uses job_queue.serve except [job_queue.drive_controller]
+claim never uses Jobs except [job_queue.submit, job_queue.serve]
 
 data Options is cli.Cli {
   listen: net.Address,  // where clients connect

@@ -41,6 +41,13 @@ pub fn handle_connection(edit connection: Connection) {
     }
   }
 
+  // A report is never dropped, even if no other line is read.
+  claim after job_queue.submit(_) returned _ { Connection.send called }
+
+  // Nothing else reads or writes the connection, so no line is skipped and no reply is made up.
+  claim never uses network except [Connection.read_line, Connection.send, Connection.flush]
+  claim never uses Connection.skip
+
   // No reply is held back while the connection waits in the queue, which may be long.
   claim before job_queue.submit(_) {
     after Connection.send(_, _) returned _ { Connection.flush returned _ }
