@@ -109,4 +109,5 @@ the right report, or that a reply arrives. Those are tested.
   ran. That's simulated under generated loads, and thirty real clients send back to back. Replies
   that can't be delivered in its 4 s are lost (see NOTES.md).
 - The `busy` reply when there's no room for another connection, and the one-minute limits on silence
-  and on unread replies. Running short of memory isn't tested.
+  and on unread replies.
+- That a server with 128 MB takes only as many clients as can all run the largest jobs at once.

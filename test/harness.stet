@@ -7,11 +7,14 @@ import unix
 pub fn port() -> net.Port { settings.port("PORT") else panic("PORT isn't set") }
 
 // Starts the server, and waits until it listens.
-pub fn start(limits: List<exec.ResourceLimit> = []) -> exec.Child {
+pub fn start(
+  limits: List<exec.ResourceLimit> = [],
+  variables: List<exec.EnvVar> = [],
+) -> exec.Child {
   program = Env.get("PROGRAM") else panic("PROGRAM isn't set")
   command = exec.any_program(program, ["--listen", "127.0.0.1:{port()}"])
-  :started(server) = exec.start(command, exec.Start { output: :pipe, error: :inherit, limits })
-    else panic("the server didn't start")
+  options = exec.Start { output: :pipe, error: :inherit, limits, settings: variables }
+  :started(server) = exec.start(command, options) else panic("the server didn't start")
   if Exec.stream(server, :output)?.next() is none { panic("the server didn't start") }
   server
 }
@@ -21,6 +24,31 @@ pub fn stop(server: exec.Child) {
   stopped = exec.stop(server, :term, 10s)
   if stopped is not :exited(0) and Process.system() is not :windows {
     panic("the server didn't stop cleanly")
+  }
+}
+
+pub const empty_job = "job reset - -\n"
+
+// Sends one request, and returns its reply.
+pub fn ask(connection: net.Conn, line: Str) -> Text {
+  connection.add(line.bytes)
+  var received = List<u8>()
+  while not received.ends_with("\n") {
+    received.extend(connection.next() else panic("the server closed the connection"))
+  }
+
+  received.utf8_lossy()
+}
+
+// Connects clients that each run one job, until one is told `busy`. Returns the others.
+pub fn fill_server() -> List<net.Conn> {
+  var served = List<net.Conn>()
+  loop {
+    connection = net.connect("127.0.0.1", port())
+    reply = ask(connection, empty_job)
+    if reply.starts_with("error busy ") { return served }
+    if not reply.starts_with("done job={served.size + 1} ") { panic("unexpected reply: {reply}") }
+    served.push(connection)
   }
 }
 
