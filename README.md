@@ -37,6 +37,9 @@ It prints:
 Another client's job may run between two of yours and change the device, so put steps that depend
 on each other in one job.
 
+A client may send jobs ahead, but it has to read its replies as it goes. The server reads no more
+from it while they're backed up, and drops the jobs that it hasn't queued yet if the client hangs up.
+
 A job that's refused doesn't run. The client gets `error CODE EXPLANATION`, and the connection is
 closed. The codes are `bad_request`, `unknown_state`, `bad_bits`, `length_mismatch`, `too_long` and
 `busy`.

@@ -39,7 +39,7 @@ fn main() {
     },
   )
 
-  // A server that went on taking jobs would only stop when its time ran out, after 3.4 s.
+  // A server that these clients kept busy would only stop when its time ran out, after 3.4 s.
   if time_to_stop > 3s { panic("the server took {time_to_stop} to stop") }
 
   var numbers = List<Int>()
