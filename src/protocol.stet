@@ -2,6 +2,11 @@
 import ./controller { Job, Report, Step }
 import ./machine { State }
 
+pub type Seconds = Int where 1 <= it <= 600
+
+pub type Request = job(Job) | hold(Seconds) | release
+pub type Reply = done(Report) | held(State) | released(jobs: Size)
+
 const max_steps = 1_000_000
 
 // There's room for a job's two strings of bits, and for the words before them.
@@ -32,6 +37,23 @@ spec fn asks_for(words: [[u8]], job: Job) -> Bool {
     and words[1] == job.start.name
     and spells(digits_of(words[2]), job.steps.map(step => step.mode))
     and spells(digits_of(words[3]), job.steps.map(step => step.input))
+}
+
+pub fn parse_request(line: [u8]) -> Request fails Refusal {
+  if line.words().first() == "job" { return :job(parse_job(line)) }
+
+  // As in a job's line, the words are counted before they're listed.
+  if line.words().count() > 2 { fail Refusal.bad_request }
+  match line.words().list() {
+    ["hold", digits] => :hold(parse_seconds(digits) else fail Refusal.bad_request)
+    ["release"] => :release
+    else => fail Refusal.bad_request
+  }
+}
+
+fn parse_seconds(digits: [u8]) -> Seconds? {
+  if digits.size > 3 { return none }
+  Seconds.of(try digits.parse_digits(10))
 }
 
 // Reads `job START MODES INPUTS`.
@@ -83,6 +105,14 @@ spec fn field_for(bits: [Bool]) -> [u8] {
     "-"
   } else {
     bits.map(bit => if bit { u8('1') } else { u8('0') })
+  }
+}
+
+pub fn reply_line(reply: Reply) -> Text {
+  match reply {
+    :done(report) => report_line(report)
+    :held(state) => "held state={state.name}\n"
+    :released(jobs) => "released jobs={jobs}\n"
   }
 }
 

@@ -29,3 +29,43 @@ test "the largest job's line is short enough to be read, whatever its start" {
     expect "job {start.name} {most} {most}".size <= max_line_size
   }
 }
+
+expect parse_request("job idle - -") == :job(Job { start: :idle, steps: [] })
+expect parse_request("job nowhere - -") fails :unknown_state
+expect parse_request("release") == :release
+expect parse_request(" \trelease ") == :release
+expect parse_request("  hold \t 10 ") == :hold(10)
+
+test "a hold is for 1 to 600 seconds, in one to three digits" {
+  for seconds in 0..1100 {
+    for width in 1..=4 {
+      line = "hold {seconds.zero_pad(width)}"
+      if 1 <= seconds <= 600 and width <= 3 {
+        expect parse_request(line) == :hold(seconds)
+      } else {
+        expect parse_request(line) fails :bad_request
+      }
+    }
+  }
+}
+
+test "a line that's no request is refused" {
+  line = each(
+    "",
+    "hold",
+    "hold +5",
+    "hold -5",
+    "hold 1.5",
+    "hold 1_0",
+    "hold 5 5",
+    "hold 5 5 5",
+    "HOLD 5",
+    "release now",
+    "release 1 2 3",
+    "job",
+  )
+  expect parse_request(line) fails :bad_request
+}
+
+expect reply_line(:held(:pause_a)) == "held state=pause_a\n"
+expect reply_line(:released(12)) == "released jobs=12\n"
