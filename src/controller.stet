@@ -66,6 +66,8 @@ pub type Controller { hardware: Hardware = Hardware {}, jobs_run: Size = 0 }
 
 pub fn Controller.new() -> Controller { Controller {} }
 
+pub fn Controller.state(self) -> State { @hardware.state }
+
 // Clocks in the shortest path to the job's start, and then the job's steps.
 pub fn Controller.run(edit self, job: Job) -> Report {
   spec inserted = result.path.map(mode => Step { mode, input: false })

@@ -1,19 +1,23 @@
-// The one queue of jobs, and the task that drives the controller. The controller is a local
-// variable of that task, so nothing else can clock it.
+// The one queue of jobs and holds, and the task that drives the controller. The controller is a
+// local variable of that task, so nothing else can clock it.
 import net { Signal }
 import tasks
+import server/listener
 import server/mailbox
 import ./controller { Controller, Job, Report }
+import ./protocol { Refusal, Reply, Request }
+import ./turns { Decision, HoldId, Message, Turns }
 
-pub shared port Jobs = mailbox.Mailbox<Job, Report>
+pub type Answer = reply(Reply) | expired
+
+pub shared port Jobs = mailbox.Mailbox<Message, Answer>
 
 // How long after SIGTERM a waiting job may still start. A job that started at the very end of a
 // shutdown would have no time left for its reply.
 pub const time_for_last_jobs = 1s
 
 pub fn drive_controller() {
-  var scan_controller = Controller.new()
-  serve(job => {
+  serve((scan_controller, job) => {
     // Each job from the queue runs once, as it is, and is answered with its own report.
     claim Controller.run.calls.size == 1
     claim before Controller.run(_, started) { started == job }
@@ -23,25 +27,75 @@ pub fn drive_controller() {
   })
 }
 
-// Runs the queued jobs one at a time, oldest first, until it's canceled or the time for the last
-// jobs is over. Those that are still waiting then don't run, and their `submit` fails.
-pub fn serve(run: fn(take Job) -> Report) {
+// Gives the jobs and holds their turns, until it's canceled or the time for the last jobs is over.
+// Those that are still waiting then don't run, and their `submit` fails.
+pub fn serve(run: fn(edit Controller, Job) -> Report) {
+  var scan_controller = Controller.new(), schedule = Turns<mailbox.Ticket>.new()
   tasks.cancel_when(
-    () => mailbox.serve(Jobs, run),
+    () => {
+      while tasks.yield_now() {
+        (ticket, decision) = decide(edit schedule) else continue
+        Jobs.reply(ticket, carry_out(edit scan_controller, decision, run))
+      }
+    },
     () => {
       if Signal.wait_for_term() is :stop { _ = tasks.sleep(time_for_last_jobs) }
     },
   )
+
+  Jobs.close()
 }
 
-// Queues a job, and waits for its report.
-pub fn submit(take job: Job) -> Report {
-  // The job is queued once, as it is, and the report is the one that the queue returned.
-  claim mailbox.call.calls.size == 1
-  claim before mailbox.call<Job, Report>(_, queued, _) { queued == job }
-  claim if succeeds {
-    last mailbox.call<Job, Report>(_, _, _) returned report and result == report
+// Takes in a message or gives a turn, and waits if there's neither. Returns none if that leaves
+// nothing to carry out.
+fn decide(edit schedule: Turns<mailbox.Ticket>) -> (mailbox.Ticket, Decision)? {
+  var received = Jobs.try_receive()
+  if received is none {
+    if schedule.next() is some(turn) { return turn }
+    received = mailbox.receive(Jobs)
   }
 
-  mailbox.call(Jobs, job)
+  (ticket, message) = try received
+  (ticket, try schedule.receive(ticket, message))
+}
+
+fn carry_out(
+  edit scan_controller: Controller,
+  decision: Decision,
+  run: fn(edit Controller, Job) -> Report,
+) -> Answer {
+  match decision {
+    :run(job) => :reply(:done(run(edit scan_controller, job)))
+    :grant => :reply(:held(scan_controller.state()))
+    :released(jobs) => :reply(:released(jobs))
+    :expired => :expired
+  }
+}
+
+// A client's hold, from when it's asked for. However the connection ends, that gives it up.
+pub unique type Hold { id: HoldId } cleanup give_up(id)
+
+fn give_up(id: HoldId) {
+  _ = mailbox.call(Jobs, :release(id)) catch _ {}  // The queue has stopped, so nobody is waiting.
+}
+
+// Carries out a client's request in its turn, and keeps `hold` up to date.
+pub fn submit(edit hold: Hold?, take request: Request) -> Reply {
+  message: Message = match take request {
+    :job(job) => if hold is some(own) { :held_job(own.id, job) } else { :queue(:job(job)) }
+    :hold(seconds) => {
+      if hold is not none { fail Refusal.already_held }
+      id = HoldId.new()
+      hold = Hold { id }
+      :queue(:hold(id, seconds))
+    }
+    :release => :release(hold?.id else fail Refusal.not_held)
+  }
+
+  // This only fails as the server stops. A job may have run, so a refusal could be untrue. And
+  // `aborted` would reset the connection, and lose any replies that are still on their way.
+  answer = mailbox.call(Jobs, message) catch _ { fail listener.EndReason.draining }
+  :reply(reply) = take answer else fail Refusal.hold_expired
+  if reply is :released(_) and hold.take() is some(released) { released.cancel_cleanup() }
+  reply
 }

@@ -111,6 +111,84 @@ test "a shutdown doesn't wait for an idle client" with scenarios {
   })
 }
 
+const store_five = "job shift_a 0000000011 1010000000\n"
+const five_stored = "done job=1 from=reset path=0100 captured=00000000 end=store_a\n"
+
+test "nobody else's job runs inside a hold" with scenarios {
+  with_server(() => {
+    expect send("ann", "hold 10\n") == "held state=reset\n"
+    expect send("ann", store_five) == five_stored
+    expect send("bob", "job reset - -\n") == ""
+    expect send("ann", "job run 000 000\n")
+      == "done job=2 from=store_a path=10 captured=- end=run\n"
+    expect send("ann", "job shift_b 00000000 00000000\n")
+      == "done job=3 from=run path=11100 captured=11110000 end=shift_b\n"
+    expect send("bob", "") == ""
+    expect send("ann", "release\n") == "released jobs=3\n"
+    expect send("bob", "") == "done job=4 from=shift_b path=1111 captured=- end=reset\n"
+  })
+}
+
+test "jobs and holds go on in their queued order, and a second hold goes to the back"
+    with scenarios {
+  with_server(() => {
+    expect send("ann", "hold 10\n") == "held state=reset\n"
+    expect send("bob", "job idle - -\n") == ""
+    expect send("cat", "hold 10\n") == ""
+    expect send("dan", "job run - -\n") == ""
+    expect send("ann", "release\nhold 10\n") == "released jobs=0\n"
+    expect send("bob", "") == "done job=1 from=reset path=0 captured=- end=idle\n"
+    expect send("cat", "") == "held state=idle\n"
+    expect send("cat", "job pause_a - -\n")
+      == "done job=2 from=idle path=1010 captured=- end=pause_a\n"
+    expect send("cat", "release\n") == "released jobs=1\n"
+    expect send("dan", "") == "done job=3 from=pause_a path=11110 captured=- end=run\n"
+    expect send("ann", "") == "held state=run\n"
+  })
+}
+
+// Sends a line, and expects that it's refused with this code and the connection is closed.
+fn expect_refusal(connection: Str, text: Str, code: Str) {
+  reply = write_bytes(connection, text, 1s)
+  expect reply.bytes().starts_with("error {code} ") and reply.bytes().utf8_lossy().lines().size == 1
+  expect reply.is_closed()
+}
+
+test "a hold ends with its connection" with scenarios {
+  ending = each("hang up", "unknown_state", "already_held", "bad_request", "too_long")
+  with_server(() => {
+    expect send("ann", "hold 600\njob run - -\n")
+      == "held state=reset\ndone job=1 from=reset path=01110 captured=- end=run\n"
+    expect send("bob", "job idle - -\n") == ""
+    match ending {
+      "hang up" => close("ann")
+      "unknown_state" => expect_refusal("ann", "job nowhere - -\n", ending)
+      "already_held" => expect_refusal("ann", "hold 5\n", ending)
+      "bad_request" => expect_refusal("ann", "hold 0\n", ending)
+      else => expect_refusal("ann", "0".repeat(2_001_000), ending)
+    }
+
+    expect write_bytes("bob", "", 100ms).bytes()
+      == "done job=2 from=run path=1 captured=- end=idle\n"
+  })
+}
+
+test "other clients' bad requests are refused at once, and leave the hold alone" with scenarios {
+  with_server(() => {
+    expect send("ann", "hold 600\n") == "held state=reset\n"
+    for line in [
+      "hold", "hold 0", "hold 601", "hold 0005", "hold +5", "hold 1.5", "hold 5 5", "release now",
+    ] {
+      expect_refusal("bob", "{line}\n", "bad_request")
+      close("bob")
+    }
+
+    expect_refusal("bob", "release\n", "not_held")
+    expect send("ann", "release\n") == "released jobs=0\n"
+    expect_refusal("ann", "release\n", "not_held")
+  })
+}
+
 // Each client's jobs start and end in different states, and shift in a pattern of their own.
 const scripts: List<List<Text>> = [
   ["job shift_a 0000000011 1011000100\n", "job shift_b 000000001 111111110\n"],

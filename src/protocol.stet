@@ -17,12 +17,15 @@ const no_bits = "-"
 
 // Why a line was refused.
 pub table Refusal | explanation: Str {
-  bad_request     | "expected: job START MODES INPUTS"
+  bad_request     | "expected: job START MODES INPUTS, hold SECONDS (1 to 600) or release"
   unknown_state   | "START isn't one of the sixteen states"
   bad_bits        | "MODES and INPUTS are strings of 0 and 1, or - for no steps"
   length_mismatch | "MODES and INPUTS need one bit each for every step"
   too_long        | "the job has too many steps"
   busy            | "the server has no room, so try again later"
+  already_held    | "this connection already holds the controller"
+  not_held        | "this connection doesn't hold the controller"
+  hold_expired    | "the hold's time is up, so no more of its jobs run"
 }
 
 // The digits of a field of bits, as it's written in a request.

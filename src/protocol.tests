@@ -69,3 +69,5 @@ test "a line that's no request is refused" {
 
 expect reply_line(:held(:pause_a)) == "held state=pause_a\n"
 expect reply_line(:released(12)) == "released jobs=12\n"
+
+expect ["job", "hold", "release"].all(word => Refusal.bad_request.explanation.words().has(word))

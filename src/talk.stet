@@ -1,9 +1,9 @@
-// Handles one connection: it reads each job, queues it, and sends back that job's report.
+// Handles one connection: it reads each request, queues it, and sends back its reply.
 import net
 import tasks
 import server/listener { Connection }
-import ./job_queue
-import ./protocol { max_line_size }
+import ./job_queue { Hold }
+import ./protocol { Refusal, max_line_size }
 
 pub const options: listener.Options = listener.Options {
   shutdown_timeout: job_queue.time_for_last_jobs + 3s,  // The rest is for their replies.
@@ -13,46 +13,59 @@ pub const options: listener.Options = listener.Options {
 }
 
 pub fn handle_connection(edit connection: Connection) {
-  // A job is queued only for the line that was just read, once, and never during a shutdown.
-  claim before job_queue.submit(job) {
+  // A request is queued only for the line that was just read, once, and never during a shutdown.
+  claim before job_queue.submit(_, request) {
     last Connection.read_line(_, _) returned line
-      and protocol.parse_job(line) returns asked
-      and asked == job
+      and protocol.parse_request(line) returns asked
+      and asked == request
   }
 
-  claim before job_queue.submit(_) {
+  claim before job_queue.submit(_, _) {
     job_queue.submit.calls.size + 1 == Connection.read_line.calls.size
   }
 
-  claim before job_queue.submit(_) { last listener.is_draining() returned false }
+  claim before job_queue.submit(_, _) { last listener.is_draining() returned false }
 
-  // Each line is answered before the next is read, with its own job's report or its own refusal.
+  // Each line is answered before the next is read, with its own reply or its own refusal.
   claim before Connection.read_line(_, _) {
     Connection.send.calls.size == Connection.read_line.calls.size
   }
 
-  claim before Connection.send(_, reply) {
+  claim before Connection.send(_, sent) {
     if job_queue.submit.calls.size == Connection.read_line.calls.size {
-      last job_queue.submit(_) returned report and reply == protocol.report_line(report).bytes
+      (last job_queue.submit(_, _) returned reply and sent == protocol.reply_line(reply).bytes)
+        or any job_queue.submit(_, _) failed Refusal(refusal) {
+          sent == protocol.refusal_line(refusal).bytes
+        }
     } else {
       last Connection.read_line(_, _) returned line
-        and protocol.parse_job(line) fails refusal
-        and reply == protocol.refusal_line(refusal).bytes
+        and protocol.parse_request(line) fails refusal
+        and sent == protocol.refusal_line(refusal).bytes
     }
   }
 
-  // A report is never dropped, even if no other line is read.
-  claim after job_queue.submit(_) returned _ { Connection.send called }
+  // A reply is never dropped, even if no other line is read.
+  claim after job_queue.submit(_, _) returned _ { Connection.send called }
 
   // Nothing else reads or writes the connection, so no line is skipped and no reply is made up.
   claim never uses network except [Connection.read_line, Connection.send, Connection.flush]
   claim never uses Connection.skip
 
   // No reply is held back while the connection waits in the queue, which may be long.
-  claim before job_queue.submit(_) {
+  claim before job_queue.submit(_, _) {
     after Connection.send(_, _) returned _ { Connection.flush returned _ }
   }
 
+  // A refusal closes the connection. The client may be speaking some other protocol, or its next
+  // jobs may rely on the one that didn't run. Any hold is over by then, so that nobody waits for
+  // this client to read.
+  answer_requests(edit connection) catch Refusal(refusal) {
+    connection.send(protocol.refusal_line(refusal))
+  }
+}
+
+fn answer_requests(edit connection: Connection) {
+  var hold: Hold? = none
   loop {
     connection.mark_idle()  // A shutdown doesn't wait for a connection that is between jobs.
     line = connection.read_line(max_line_size)
@@ -61,16 +74,8 @@ pub fn handle_connection(edit connection: Connection) {
     // A client that sends back to back is never between jobs, so the listener wouldn't stop it.
     if listener.is_draining() { fail listener.EndReason.draining }
 
-    // A refusal closes the connection. The client may be speaking some other protocol, or its next
-    // jobs may rely on the one that didn't run.
-    job = protocol.parse_job(line) catch refusal {
-      return connection.send(protocol.refusal_line(refusal))
-    }
-
-    // This only fails as the server stops. The job may have run, so a refusal could be untrue. And
-    // `aborted` would reset the connection, and lose any replies that are still on their way.
-    report = job_queue.submit(job) catch _ { fail listener.EndReason.draining }
-    connection.send(protocol.report_line(report))
+    reply = job_queue.submit(edit hold, protocol.parse_request(line))
+    connection.send(protocol.reply_line(reply))
     connection.flush()
   }
 }

@@ -37,8 +37,7 @@ fn start_after_a_second() {
 
 // Stands for a controller whose jobs each take this long.
 fn run_slowly(job_time: Duration) {
-  var scan_controller = Controller.new()
-  job_queue.serve(job => {
+  job_queue.serve((scan_controller, job) => {
     _ = tasks.sleep(job_time)
     scan_controller.run(job)
   })
@@ -46,9 +45,10 @@ fn run_slowly(job_time: Duration) {
 
 // Stands for a controller that has so many waiting jobs that the second one's turn never comes.
 fn run_only_one_job() {
-  (ticket, job) = mailbox.receive(Jobs) else return
+  (ticket, message) = mailbox.receive(Jobs) else return
+  :queue(:job(job)) = message else panic("not a job")
   var scan_controller = Controller.new()
-  Jobs.reply(ticket, scan_controller.run(job))
+  Jobs.reply(ticket, :reply(:done(scan_controller.run(job))))
   _ = tasks.sleep(1h)
 }
 
