@@ -5,12 +5,14 @@ import tasks
 import server/listener
 import server/mailbox
 import ./controller { Controller, Job, Report }
+import ./machine { State }
 import ./protocol { Refusal, Reply, Request }
 import ./turns { Decision, HoldId, Message, Turns }
 
-pub type Answer = reply(Reply) | expired
+pub data Envelope { message: Message, queued_at: MonotonicTime }
+pub type Answer = done(Report) | held(State, ends: MonotonicTime) | released(jobs: Size) | expired
 
-pub shared port Jobs = mailbox.Mailbox<Message, Answer>
+pub shared port Jobs = mailbox.Mailbox<Envelope, Answer>
 
 // How long after SIGTERM a waiting job may still start. A job that started at the very end of a
 // shutdown would have no time left for its reply.
@@ -47,16 +49,19 @@ pub fn serve(run: fn(edit Controller, Job) -> Report) {
 }
 
 // Takes in a message or gives a turn, and waits if there's neither. Returns none if that leaves
-// nothing to carry out.
+// nothing to carry out. Messages come first, so that a hold never ends ahead of its last job.
 fn decide(edit schedule: Turns<mailbox.Ticket>) -> (mailbox.Ticket, Decision)? {
   var received = Jobs.try_receive()
   if received is none {
-    if schedule.next() is some(turn) { return turn }
-    received = mailbox.receive(Jobs)
+    now = Clock.monotonic()
+    if schedule.expire(now) is some(id) { id.wake_all() }
+    if schedule.next(now) is some(turn) { return turn }
+    time_left = if schedule.deadline() is some(ends) { ends - now } else { forever }
+    received = tasks.limit_waits(time_left, () => mailbox.receive(Jobs))
   }
 
-  (ticket, message) = try received
-  (ticket, try schedule.receive(ticket, message))
+  (ticket, Envelope { message, queued_at }) = try received
+  (ticket, try schedule.receive(ticket, message, queued_at))
 }
 
 fn carry_out(
@@ -65,18 +70,24 @@ fn carry_out(
   run: fn(edit Controller, Job) -> Report,
 ) -> Answer {
   match decision {
-    :run(job) => :reply(:done(run(edit scan_controller, job)))
-    :grant => :reply(:held(scan_controller.state()))
-    :released(jobs) => :reply(:released(jobs))
+    :run(job) => :done(run(edit scan_controller, job))
+    :grant(ends) => :held(scan_controller.state(), ends)
+    :released(jobs) => :released(jobs)
     :expired => :expired
   }
 }
 
+fn ask(take message: Message) -> Answer {
+  mailbox.call(Jobs, Envelope { message, queued_at: Clock.monotonic() })
+}
+
 // A client's hold, from when it's asked for. However the connection ends, that gives it up.
-pub unique type Hold { id: HoldId } cleanup give_up(id)
+pub unique type Hold { pub readonly id: HoldId, ends: MonotonicTime? = none } cleanup give_up(id)
+
+pub fn Hold.has_expired(self) -> Bool { @ends is some(ends) and ends <= Clock.monotonic() }
 
 fn give_up(id: HoldId) {
-  _ = mailbox.call(Jobs, :release(id)) catch _ {}  // The queue has stopped, so nobody is waiting.
+  _ = ask(:release(id)) catch _ {}  // The queue has stopped, so nobody is waiting.
 }
 
 // Carries out a client's request in its turn, and keeps `hold` up to date.
@@ -94,8 +105,17 @@ pub fn submit(edit hold: Hold?, take request: Request) -> Reply {
 
   // This only fails as the server stops. A job may have run, so a refusal could be untrue. And
   // `aborted` would reset the connection, and lose any replies that are still on their way.
-  answer = mailbox.call(Jobs, message) catch _ { fail listener.EndReason.draining }
-  :reply(reply) = take answer else fail Refusal.hold_expired
-  if reply is :released(_) and hold.take() is some(released) { released.cancel_cleanup() }
-  reply
+  answer = ask(message) catch _ { fail listener.EndReason.draining }
+  match take answer {
+    :done(report) => :done(report)
+    :held(state, ends) => {
+      if edit hold is some(own) { own.ends = ends }
+      :held(state)
+    }
+    :released(jobs) => {
+      if hold.take() is some(own) { own.cancel_cleanup() }
+      :released(jobs)
+    }
+    :expired => fail Refusal.hold_expired
+  }
 }

@@ -5,7 +5,7 @@ import system { FakeEnv }
 import test_peers { Client, Step }
 import server/scenarios { checkpoint, close, send_sigterm, wait, write_bytes }
 import ./model { Model }
-import ./peers { client }
+import ./peers { client, expired }
 
 fn with_server(scenario: fn()) {
   scenarios.run(main, settings: ["--listen", "127.0.0.1:8090"], scenario)
@@ -186,6 +186,71 @@ test "other clients' bad requests are refused at once, and leave the hold alone"
     expect_refusal("bob", "release\n", "not_held")
     expect send("ann", "release\n") == "released jobs=0\n"
     expect_refusal("ann", "release\n", "not_held")
+  })
+}
+
+test "a hold's time counts from its grant, and one that has ended never expires" with scenarios {
+  with_server(() => {
+    expect send("ann", "hold 3\n") == "held state=reset\n"
+    expect send("bob", "hold 2\n") == ""
+    wait(1.4s)
+    expect send("ann", "release\n") == "released jobs=0\n"
+    expect send("bob", "") == "held state=reset\n"
+    wait(1s)
+    expect send("bob", "job idle - -\n") == "done job=1 from=reset path=0 captured=- end=idle\n"
+    expect send("bob", "release\n") == "released jobs=1\n"
+    wait(2s)
+    expect send("ann", "job idle - -\n") == "done job=2 from=idle path=- captured=- end=idle\n"
+    expect send("bob", "job idle - -\n") == "done job=3 from=idle path=- captured=- end=idle\n"
+  })
+}
+
+test "a second hold isn't ended by the first one's time" with scenarios {
+  with_server(() => {
+    expect send("ann", "hold 1\nrelease\nhold 10\n")
+      == "held state=reset\nreleased jobs=0\nheld state=reset\n"
+    wait(5s)
+    expect send("ann", "release\n") == "released jobs=0\n"
+  })
+}
+
+test "a silent holder is disconnected after a minute, and only told if its hold expired first"
+    with scenarios {
+  seconds = each(60, 61, 600)
+  unfinished = each("", "job idle")
+  with_server(() => {
+    expect send("ann", "hold {seconds}\n{unfinished}") == "held state=reset\n"
+    expect write_bytes("bob", "job idle - -\n", 59s).bytes().is_empty()
+
+    last = write_bytes("ann", "", 2s)
+    expect last.is_closed()
+    expect last.bytes() == if seconds == 60 { expired } else { "" }
+    expect send("bob", "") == "done job=1 from=reset path=0 captured=- end=idle\n"
+  })
+}
+
+test "nobody is disconnected for waiting out the longest hold, and then they have their minute"
+    with scenarios {
+  with_server(() => {
+    expect send("ann", "hold 600\n") == "held state=reset\n"
+    expect send("bob", "job reset - -\njob res") == ""
+    expect send("cat", "hold 100\n") == ""
+    expect send("dan", "hold 100\njob res") == ""
+    for number in 1..=11 {
+      wait(50s)
+      expect send("ann", "job reset - -\n").starts_with("done job={number} ")
+    }
+
+    expect write_bytes("ann", "", 50s).bytes() == expired
+    expect send("bob", "").starts_with("done job=12 ")
+    expect send("cat", "") == "held state=reset\n"
+    wait(55s)
+    expect send("bob", "et - -\n") == ""
+    expect send("cat", "release\n") == "released jobs=0\n"
+    expect send("dan", "") == "held state=reset\n"
+    wait(55s)
+    expect send("dan", "et - -\nrelease\n").ends_with("end=reset\nreleased jobs=1\n")
+    expect send("bob", "").starts_with("done job=14 ")
   })
 }
 

@@ -4,8 +4,15 @@ import test_peers { Client, EventKind, Step, with_peers }
 // How and when the server ended a connection.
 pub data Ending { kind: EventKind, at_ms: Int }
 
-// All that each client received, and the ending of each connection that the server ended.
-pub data Transcript { heard: Map<Text, Text> = Map(), endings: Map<Text, Ending> = Map() }
+// All that each client received, when the last of that came, and the ending of each connection that
+// the server ended.
+pub data Transcript {
+  heard: Map<Text, Text> = Map(),
+  heard_at_ms: Map<Text, Int> = Map(),
+  endings: Map<Text, Ending> = Map(),
+}
+
+pub const expired = "error hold_expired the hold's time is up, so no more of its jobs run\n"
 
 // Runs `server` beside the clients, for at most `time`.
 pub fn play(clients: [Client], time: Duration, server: concurrent fn()) -> Transcript {
@@ -13,6 +20,7 @@ pub fn play(clients: [Client], time: Duration, server: concurrent fn()) -> Trans
   outcome = with_peers(time, [], clients, (event, received) => {
     transcript.heard.get_or_insert(event.peer, "").add(received.utf8_lossy())
     received.clear()
+    if event.kind is :bytes { transcript.heard_at_ms[event.peer] = event.at_ms }
     if event.kind is :ended | :reset {
       _ = transcript.endings.get_or_insert(event.peer, Ending {
         kind: event.kind,

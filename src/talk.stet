@@ -15,32 +15,30 @@ pub const options: listener.Options = listener.Options {
 pub fn handle_connection(edit connection: Connection) {
   // A request is queued only for the line that was just read, once, and never during a shutdown.
   claim before job_queue.submit(_, request) {
-    last Connection.read_line(_, _) returned line
+    last next_line(_, _) returned some(line)
       and protocol.parse_request(line) returns asked
       and asked == request
   }
 
-  claim before job_queue.submit(_, _) {
-    job_queue.submit.calls.size + 1 == Connection.read_line.calls.size
-  }
+  claim before job_queue.submit(_, _) { job_queue.submit.calls.size + 1 == next_line.calls.size }
 
   claim before job_queue.submit(_, _) { last listener.is_draining() returned false }
 
   // Each line is answered before the next is read, with its own reply or its own refusal.
-  claim before Connection.read_line(_, _) {
-    Connection.send.calls.size == Connection.read_line.calls.size
-  }
+  claim before next_line(_, _) { Connection.send.calls.size == next_line.calls.size }
 
   claim before Connection.send(_, sent) {
-    if job_queue.submit.calls.size == Connection.read_line.calls.size {
+    if job_queue.submit.calls.size == next_line.calls.size {
       (last job_queue.submit(_, _) returned reply and sent == protocol.reply_line(reply).bytes)
         or any job_queue.submit(_, _) failed Refusal(refusal) {
           sent == protocol.refusal_line(refusal).bytes
         }
     } else {
-      last Connection.read_line(_, _) returned line
-        and protocol.parse_request(line) fails refusal
-        and sent == protocol.refusal_line(refusal).bytes
+      last next_line(_, _) returned read and match read {
+        some(line) => protocol.parse_request(line) fails refusal
+          and sent == protocol.refusal_line(refusal).bytes
+        none => sent == protocol.refusal_line(:hold_expired).bytes
+      }
     }
   }
 
@@ -48,7 +46,7 @@ pub fn handle_connection(edit connection: Connection) {
   claim after job_queue.submit(_, _) returned _ { Connection.send called }
 
   // Nothing else reads or writes the connection, so no line is skipped and no reply is made up.
-  claim never uses network except [Connection.read_line, Connection.send, Connection.flush]
+  claim never uses network except [next_line, Connection.send, Connection.flush]
   claim never uses Connection.skip
 
   // No reply is held back while the connection waits in the queue, which may be long.
@@ -68,16 +66,29 @@ fn answer_requests(edit connection: Connection) {
   var hold: Hold? = none
   loop {
     connection.mark_idle()  // A shutdown doesn't wait for a connection that is between jobs.
-    line = connection.read_line(max_line_size)
+    line = next_line(edit connection, hold)
 
     // The time for shutting down is kept for the jobs that are already queued, and their replies.
     // A client that sends back to back is never between jobs, so the listener wouldn't stop it.
     if listener.is_draining() { fail listener.EndReason.draining }
 
-    reply = job_queue.submit(edit hold, protocol.parse_request(line))
+    reply = job_queue.submit(edit hold, protocol.parse_request(line else fail Refusal.hold_expired))
     connection.send(protocol.reply_line(reply))
     connection.flush()
   }
+}
+
+// Returns none once the client's hold has expired, even if it has sent more.
+fn next_line(edit connection: Connection, hold: Hold?) -> List<u8>? {
+  some(own) = hold else return connection.read_line(max_line_size)
+  if own.has_expired() { return none }
+  line = connection.read_line_or(max_line_size, own.id, () => own.has_expired()) catch reason {
+    // A hold of 60 s expires just before its silent holder's minute is over.
+    if own.has_expired() and reason is :idle | :too_long { return none }
+    fail reason
+  }
+
+  if own.has_expired() { none } else { line }
 }
 
 // The listener calls this whenever a connection ends, unless handle_connection returned normally.

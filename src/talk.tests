@@ -9,7 +9,7 @@ import ./controller { Controller }
 import ./job_queue { Jobs }
 import ./machine { State }
 import ./model { Model, request_for }
-import ./peers { Transcript, client }
+import ./peers { Transcript, client, expired }
 
 with Jobs = mailbox.new()
 
@@ -45,10 +45,10 @@ fn run_slowly(job_time: Duration) {
 
 // Stands for a controller that has so many waiting jobs that the second one's turn never comes.
 fn run_only_one_job() {
-  (ticket, message) = mailbox.receive(Jobs) else return
-  :queue(:job(job)) = message else panic("not a job")
+  (ticket, envelope) = mailbox.receive(Jobs) else return
+  :queue(:job(job)) = envelope.message else panic("not a job")
   var scan_controller = Controller.new()
-  Jobs.reply(ticket, :reply(:done(scan_controller.run(job))))
+  Jobs.reply(ticket, :done(scan_controller.run(job)))
   _ = tasks.sleep(1h)
 }
 
@@ -131,6 +131,112 @@ test "a reply doesn't wait for the client's next job to have its turn" with fake
   expect transcript.heard == replies_to([("ann", write_a)])
 }
 
+const held = "held state=reset\n"
+
+// Whether a client's last reply came at this time, allowing for the simulated network's delays.
+fn Transcript.heard_around(self, name: Str, at_ms: Int) -> Bool {
+  @heard_at_ms.get(name) is some(heard_at) and at_ms <= heard_at <= at_ms + 300
+}
+
+test "a hold expires on time though its holder has sent half a line" with fake_net {
+  transcript = play(
+    [
+      client("ann", [send(100, "hold 1\njob shift_a 0000000011 1010000000\njob reset")]),
+      client("bob", [send(400, "job shift_a 00000000 00000000\n")]),
+    ],
+    job_queue.drive_controller,
+  )
+
+  expect transcript.heard.get("ann")
+    == held + "done job=1 from=reset path=0100 captured=00000000 end=store_a\n" + expired
+  expect transcript.heard.get("bob")
+    == "done job=2 from=store_a path=0100 captured=10100000 end=shift_a\n"
+  expect transcript.heard_around("ann", 1100) and transcript.heard_around("bob", 1100)
+  expect transcript.endings.get("ann") is some(end) and end.kind == :ended and end.at_ms < 1500
+}
+
+test "a hold expires on time though its holder has stopped reading, and it's told after its replies"
+    with fake_net {
+  long_job = "job shift_a {"0".repeat(200_000)} {"0".repeat(200_000)}\n"
+  later = each("job reset - -\n", "release\n", "hold 5\n", "nonsense\n")
+  transcript = play(
+    [
+      client("ann", [
+        send(100, "hold 2\n"),
+        Step { after_ms: 300, action: :limit_reads(0, 1) },
+        send(0, long_job + later),
+        Step { after_ms: 10_000, action: :limit_reads(1_000_000, 1) },
+      ]),
+      client("bob", [send(500, "job idle - -\n")]),
+    ],
+    job_queue.drive_controller,
+  )
+
+  expect transcript.heard.get("bob") == "done job=2 from=shift_a path=110 captured=- end=idle\n"
+  expect transcript.heard_around("bob", 2100)
+  expect transcript.heard.get("ann")
+    == held + (replies_to([("ann", long_job)]).get("ann") else "") + expired
+}
+
+test "a holder that stops reading for a minute loses a longer hold" with fake_net {
+  long_job = "job shift_a {"0".repeat(200_000)} {"0".repeat(200_000)}\n"
+  transcript = play(
+    [
+      client("ann", [Step { action: :limit_reads(0, 1) }, send(100, "hold 600\n" + long_job)]),
+      client("bob", [send(500, "job idle - -\n")]),
+    ],
+    job_queue.drive_controller,
+  )
+
+  expect transcript.heard.get("bob") == "done job=2 from=shift_a path=110 captured=- end=idle\n"
+  expect transcript.heard_at_ms.get("bob") is some(at_ms) and 60_000 <= at_ms <= 62_000
+}
+
+test "a holder that sends without a pause only overstays to finish one job" with fake_net {
+  ending: List<Step> = each([], [Step { action: :shutdown }])
+  transcript = play(
+    [
+      client("ann", [send(100, "hold 1\n" + add_up.repeat(20))] + ending),
+      client("bob", [send(300, "job run - -\n")]),
+    ],
+    () => run_slowly(700ms),
+  )
+
+  replies = replies_to([("ann", add_up), ("ann", add_up), ("bob", "job run - -\n")])
+  expect transcript.heard.get("ann") == held + (replies.get("ann") else "") + expired
+  expect transcript.heard.get("bob") == replies.get("bob")
+}
+
+test "a holder that closes its sending side has its jobs answered, and then the others go on"
+    with fake_net {
+  transcript = play(
+    [
+      client("ann", [send(100, "hold 600\n" + write_a + add_up), Step { action: :shutdown }]),
+      client("bob", [send(300, read_a)]),
+    ],
+    () => run_slowly(500ms),
+  )
+
+  var expected = replies_to([("ann", write_a), ("ann", add_up), ("bob", read_a)])
+  expected["ann"] = held + (expected.get("ann") else "")
+  expect transcript.heard == expected
+  expect transcript.heard_around("bob", 1600)
+}
+
+test "a client that leaves while it waits for a hold keeps nobody waiting" with fake_net {
+  leaving: test_peers.Action = each(:close, :reset)
+  transcript = play(
+    [
+      client("ann", [send(100, "hold 600\n"), Step { after_ms: 100, action: leaving }]),
+      client("bob", [send(300, read_a)]),
+    ],
+    start_after_a_second,
+  )
+
+  expect transcript.heard.get("bob") == replies_to([("bob", read_a)]).get("bob")
+  expect transcript.heard_around("bob", 1000)
+}
+
 const busy = "error busy the server has no room, so try again later\n"
 
 test "a full server says that it's busy, runs nothing of that client's, and serves it later"
@@ -161,6 +267,22 @@ test "a client that has sent nothing gives up its place in a full server" with f
   expected["ann"] = busy
   expect transcript.heard == expected
   expect transcript.endings.get("ann") is some(end) and end.at_ms < 7000
+}
+
+test "a holder and a client that waits for a hold keep their places in a full server"
+    with fake_net {
+  clients = [
+    client("ann", [send(100, "hold 30\n"), send(20_000, "release\n")]),
+    client("bob", [send(300, "hold 30\n"), send(21_000, "release\n")]),
+    Client {
+      name: "cat",
+      steps: [Step { after_ms: 10_000, action: :dial(8090) }, send(0, write_a)],
+    },
+  ]
+
+  heard = play(clients, job_queue.drive_controller, max_connections: 2).heard
+  expect heard.get("ann") == held + "released jobs=0\n" and heard.get("bob") == heard.get("ann")
+  expect heard.get("cat") == busy
 }
 
 const sigterm = FakeSignal { at_ms: 500 }

@@ -3,7 +3,7 @@ import tasks
 import ./controller { Job }
 import ./protocol { Seconds }
 
-// No two holds have the same id.
+// No two holds have the same id. It's also the key that wakes the holder when its hold is over.
 pub type HoldId = tasks.Notify
 
 // What waits in line.
@@ -14,17 +14,30 @@ pub type Message =
   | held_job(HoldId, Job)  // runs in that hold's turn, or not at all
   | release(HoldId)
 
-pub type Decision = run(Job) | grant | released(jobs: Size) | expired
+pub type Decision = run(Job) | grant(ends: MonotonicTime) | released(jobs: Size) | expired
 
-data Hold { id: HoldId, jobs: Size = 0 }
+data Hold { id: HoldId, ends: MonotonicTime, jobs: Size = 0 }
+
+fn Hold.admits(self, id: HoldId, queued_at: MonotonicTime) -> Bool {
+  @id == id and queued_at < @ends
+}
 
 // `Caller` says whom to answer.
 pub type Turns<Caller> { line: Deque<(Caller, Turn)> = Deque(), hold: Hold? = none }
 
 pub fn Turns.new() -> Turns<Caller> { Turns {} }
 
-// Returns what to do about a message, or none if it has joined the line.
-pub fn Turns.receive(edit self, take caller: Caller, take message: Message) -> Decision? {
+// When the current hold's time is up.
+pub fn Turns.deadline(self) -> MonotonicTime? { @hold?.ends }
+
+// Returns what to do about a message, or none if it has joined the line. A holder's message goes by
+// when it was queued, since this task may only get to it later.
+pub fn Turns.receive(
+  edit self,
+  take caller: Caller,
+  take message: Message,
+  queued_at: MonotonicTime,
+) -> Decision? {
   match take message {
     :queue(turn) => {
       @line.push_back((caller, turn))
@@ -32,16 +45,16 @@ pub fn Turns.receive(edit self, take caller: Caller, take message: Message) -> D
     }
     :held_job(id, job) => {
       edit hold = @hold else return :expired
-      if hold.id != id { return :expired }
+      if not hold.admits(id, queued_at) { return :expired }
       hold.jobs += 1
       :run(job)
     }
-    :release(id) => @release(id)
+    :release(id) => @release(id, queued_at)
   }
 }
 
-fn Turns.release(edit self, id: HoldId) -> Decision {
-  if @hold is some(hold) and hold.id == id {
+fn Turns.release(edit self, id: HoldId, queued_at: MonotonicTime) -> Decision {
+  if @hold is some(hold) and hold.admits(id, queued_at) {
     @hold = none
     return :released(hold.jobs)
   }
@@ -51,15 +64,22 @@ fn Turns.release(edit self, id: HoldId) -> Decision {
   :expired
 }
 
+// Ends the hold if its time is up, and then returns its id.
+pub fn Turns.expire(edit self, now: MonotonicTime) -> HoldId? {
+  if now < (try @deadline()) { return none }
+  @hold.take()?.id
+}
+
 // Gives the oldest in line its turn, unless the controller is held.
-pub fn Turns.next(edit self) -> (Caller, Decision)? {
+pub fn Turns.next(edit self, now: MonotonicTime) -> (Caller, Decision)? {
   if @hold is not none { return none }
   (caller, turn) = try @line.pop_front()
   match take turn {
     :job(job) => (caller, :run(job))
-    :hold(id, _) => {
-      @hold = Hold { id }
-      (caller, :grant)
+    :hold(id, seconds) => {
+      ends = now + 1s * seconds
+      @hold = Hold { id, ends }
+      (caller, :grant(ends))
     }
   }
 }
