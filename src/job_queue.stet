@@ -10,7 +10,13 @@ import ./protocol { Refusal, Reply, Request }
 import ./turns { Decision, HoldId, Message, Turns }
 
 pub data Envelope { message: Message, queued_at: MonotonicTime }
-pub type Answer = done(Report) | held(State, ends: MonotonicTime) | released(jobs: Size) | expired
+
+pub type Answer =
+  | done(Report)
+  | held(State, ends: MonotonicTime)
+  | released(jobs: Size)
+  | expired
+  | stopping
 
 pub shared port Jobs = mailbox.Mailbox<Envelope, Answer>
 
@@ -41,11 +47,17 @@ pub fn serve(run: fn(edit Controller, Job) -> Report) {
       }
     },
     () => {
-      if Signal.wait_for_term() is :stop { _ = tasks.sleep(time_for_last_jobs) }
+      if Signal.wait_for_term() is :stop { tasks.limit_waits(time_for_last_jobs, stop_holds) }
     },
   )
 
   Jobs.close()
+}
+
+// Ends any hold and allows no more, and then waits until it's interrupted.
+fn stop_holds() {
+  _ = ask(:stop_holds)
+  _ = tasks.sleep(forever)
 }
 
 // Takes in a message or gives a turn, and waits if there's neither. Returns none if that leaves
@@ -74,11 +86,13 @@ fn carry_out(
     :grant(ends) => :held(scan_controller.state(), ends)
     :released(jobs) => :released(jobs)
     :expired => :expired
+    :stopping => :stopping
   }
 }
 
 fn ask(take message: Message) -> Answer {
-  mailbox.call(Jobs, Envelope { message, queued_at: Clock.monotonic() })
+  // This only fails as the server stops.
+  mailbox.call(Jobs, Envelope { message, queued_at: Clock.monotonic() }) catch _ { :stopping }
 }
 
 // A client's hold, from when it's asked for. However the connection ends, that gives it up.
@@ -86,9 +100,7 @@ pub unique type Hold { pub readonly id: HoldId, ends: MonotonicTime? = none } cl
 
 pub fn Hold.has_expired(self) -> Bool { @ends is some(ends) and ends <= Clock.monotonic() }
 
-fn give_up(id: HoldId) {
-  _ = ask(:release(id)) catch _ {}  // The queue has stopped, so nobody is waiting.
-}
+fn give_up(id: HoldId) { _ = ask(:release(id)) }
 
 // Carries out a client's request in its turn, and keeps `hold` up to date.
 pub fn submit(edit hold: Hold?, take request: Request) -> Reply {
@@ -103,12 +115,11 @@ pub fn submit(edit hold: Hold?, take request: Request) -> Reply {
     :release => :release(hold?.id else fail Refusal.not_held)
   }
 
-  // This only fails as the server stops. A job may have run, so a refusal could be untrue. And
-  // `aborted` would reset the connection, and lose any replies that are still on their way.
-  answer = ask(message) catch _ { fail listener.EndReason.draining }
-  match take answer {
+  match ask(message) {
     :done(report) => :done(report)
     :held(state, ends) => {
+      // The listener may have ended the last holder's connection before the queue heard of SIGTERM.
+      if listener.is_draining() { fail listener.EndReason.draining }
       if edit hold is some(own) { own.ends = ends }
       :held(state)
     }
@@ -117,5 +128,9 @@ pub fn submit(edit hold: Hold?, take request: Request) -> Reply {
       :released(jobs)
     }
     :expired => fail Refusal.hold_expired
+
+    // A job may have run, so a refusal could be untrue. And `aborted` would reset the connection,
+    // and lose any replies that are still on their way.
+    :stopping => fail listener.EndReason.draining
   }
 }

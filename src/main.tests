@@ -254,6 +254,25 @@ test "nobody is disconnected for waiting out the longest hold, and then they hav
   })
 }
 
+test "a shutdown ends the hold, runs the waiting jobs and grants no more holds" with scenarios {
+  with_server(() => {
+    expect send("ann", "hold 600\n") == "held state=reset\n"
+    expect send("bob", "job idle - -\n") == ""
+    expect send("cat", "hold 10\n") == ""
+    expect send("dan", "job run - -\n") == ""
+    since = checkpoint()
+    send_sigterm()
+    expect since.exit_codes() == [0]
+
+    expect send("bob", "") == "done job=1 from=reset path=0 captured=- end=idle\n"
+    expect send("dan", "") == "done job=2 from=idle path=1110 captured=- end=run\n"
+    for name in ["ann", "cat"] {
+      last = write_bytes(name, "", 1s)
+      expect last.is_closed() and last.bytes().is_empty()
+    }
+  })
+}
+
 // Each client's jobs start and end in different states, and shift in a pattern of their own.
 const scripts: List<List<Text>> = [
   ["job shift_a 0000000011 1011000100\n", "job shift_b 000000001 111111110\n"],

@@ -294,6 +294,8 @@ fn Transcript.all_closed_by(self, at_ms: Int) -> Bool {
   )
 }
 
+fn jobs_run() -> Int { Jobs.reply.calls.count(call => call.args.reply is :done(_)) }
+
 test "a shutdown runs and answers the waiting jobs, and queues no more"
     with fake_net, Signal = sigterm {
   clients = [
@@ -339,9 +341,66 @@ test "a shutdown with a long queue starts no job too late to answer it"
 
   transcript = play(clients, () => run_slowly(500ms))
   answered = transcript.heard.count((_, heard) => heard.ends_with("\n"))
-  expect answered == Jobs.reply.calls.size
+  expect answered == jobs_run()
   expect answered == 3  // These start within a second of SIGTERM.
   expect transcript.all_closed_by(sigterm.at_ms + 4000)
+}
+
+test "a shutdown ends a hold at once, whatever its holder is doing"
+    with fake_net, Signal = sigterm {
+  // The hold's time would be up during the shutdown.
+  long_job = "job reset {"1".repeat(200_000)} {"0".repeat(200_000)}"
+  unfinished = each("", "job idle", long_job)
+  transcript = play(
+    [
+      client("ann", [send(10, "hold 1\n{unfinished}")]),
+      client("bob", [send(250, "job idle - -\n")]),
+    ],
+    job_queue.drive_controller,
+  )
+
+  expect transcript.heard.get("ann") == held
+  expect transcript.heard.get("bob") == "done job=1 from=reset path=0 captured=- end=idle\n"
+  expect transcript.heard_around("bob", sigterm.at_ms)
+  expect transcript.all_closed_by(sigterm.at_ms + 4000)
+}
+
+test "a shutdown doesn't wait for a holder to read, and grants no more holds"
+    with fake_net, Signal = sigterm {
+  long_job = "job shift_a {"0".repeat(200_000)} {"0".repeat(200_000)}\n"
+  transcript = play(
+    [
+      client("ann", [
+        Step { action: :limit_reads(0, 1) },
+        send(10, "hold 1\n" + long_job + add_up),
+        Step { after_ms: 2000, action: :limit_reads(1_000_000, 1) },
+      ]),
+      client("cat", [send(200, "hold 10\n" + add_up)]),
+      client("bob", [send(300, read_a)]),
+    ],
+    job_queue.drive_controller,
+  )
+
+  var expected = replies_to([("ann", long_job), ("bob", read_a)])
+  expected["ann"] = held + (expected.get("ann") else "")
+  expected["cat"] = ""
+  expect transcript.heard == expected
+  expect transcript.heard_around("bob", sigterm.at_ms)
+  expect transcript.all_closed_by(sigterm.at_ms + 4000)
+}
+
+test "a shutdown lets a holder's job finish ahead of the others" with fake_net, Signal = sigterm {
+  transcript = play(
+    [
+      client("ann", [send(100, "hold 600\n" + write_a + add_up)]),
+      client("bob", [send(300, read_a)]),
+    ],
+    () => run_slowly(700ms),
+  )
+
+  var expected = replies_to([("ann", write_a), ("bob", read_a)])
+  expected["ann"] = held + (expected.get("ann") else "")
+  expect transcript.heard == expected
 }
 
 type Digit = u8 where it <= 9
@@ -367,6 +426,6 @@ test "a shutdown answers every job that ran, whatever the load" (loads: Loads, s
     answered += heard.lines().size
   }
 
-  expect answered == Jobs.reply.calls.size
+  expect answered == jobs_run()
   expect transcript.all_closed_by(sigterm.at_ms + 4000)
 }

@@ -3,7 +3,7 @@ import tasks
 import ./controller { Job }
 import ./protocol { Seconds }
 
-// No two holds have the same id. It's also the key that wakes the holder when its hold is over.
+// No two holds have the same id. It's also the key that wakes the holder when its time is up.
 pub type HoldId = tasks.Notify
 
 // What waits in line.
@@ -13,8 +13,14 @@ pub type Message =
   | queue(Turn)
   | held_job(HoldId, Job)  // runs in that hold's turn, or not at all
   | release(HoldId)
+  | stop_holds  // The server is shutting down.
 
-pub type Decision = run(Job) | grant(ends: MonotonicTime) | released(jobs: Size) | expired
+pub type Decision =
+  | run(Job)
+  | grant(ends: MonotonicTime)
+  | released(jobs: Size)
+  | expired
+  | stopping
 
 data Hold { id: HoldId, ends: MonotonicTime, jobs: Size = 0 }
 
@@ -23,7 +29,11 @@ fn Hold.admits(self, id: HoldId, queued_at: MonotonicTime) -> Bool {
 }
 
 // `Caller` says whom to answer.
-pub type Turns<Caller> { line: Deque<(Caller, Turn)> = Deque(), hold: Hold? = none }
+pub type Turns<Caller> {
+  line: Deque<(Caller, Turn)> = Deque(),
+  hold: Hold? = none,
+  is_stopping: Bool = false,
+}
 
 pub fn Turns.new() -> Turns<Caller> { Turns {} }
 
@@ -44,13 +54,22 @@ pub fn Turns.receive(
       none
     }
     :held_job(id, job) => {
-      edit hold = @hold else return :expired
-      if not hold.admits(id, queued_at) { return :expired }
+      edit hold = @hold else return @why_over()
+      if not hold.admits(id, queued_at) { return @why_over() }
       hold.jobs += 1
       :run(job)
     }
     :release(id) => @release(id, queued_at)
+    :stop_holds => {
+      @is_stopping = true
+      @hold = none
+      :stopping
+    }
   }
+}
+
+fn Turns.why_over(self) -> Decision {
+  if @is_stopping { :stopping } else { :expired }
 }
 
 fn Turns.release(edit self, id: HoldId, queued_at: MonotonicTime) -> Decision {
@@ -61,7 +80,7 @@ fn Turns.release(edit self, id: HoldId, queued_at: MonotonicTime) -> Decision {
 
   // A connection may be ended while its hold is still in line.
   @line.retain(((_, turn)) => not (turn is :hold(waiting, _) and waiting == id))
-  :expired
+  @why_over()
 }
 
 // Ends the hold if its time is up, and then returns its id.
@@ -76,6 +95,7 @@ pub fn Turns.next(edit self, now: MonotonicTime) -> (Caller, Decision)? {
   (caller, turn) = try @line.pop_front()
   match take turn {
     :job(job) => (caller, :run(job))
+    :hold(_, _) if @is_stopping => (caller, :stopping)
     :hold(id, seconds) => {
       ends = now + 1s * seconds
       @hold = Hold { id, ends }
