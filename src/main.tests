@@ -299,6 +299,29 @@ test "concurrent clients' replies match some sequential order of whole jobs" wit
   })
 }
 
+test "tests that race each other inside holds all read back their own sum" with scenarios {
+  lines = [
+    "hold 10\n",
+    "job reset - -\n",
+    store_five,
+    "job run 000 000\n",
+    "job shift_b 00000000 00000000\n",
+    "release\n",
+  ]
+  with_server(() => {
+    replies = simulate(only: [], () => tasks.map_index(3, number => {
+      lines.map(line => {
+        reply = write_bytes("client-{number}", line, 30s)
+        reply.bytes().utf8_lossy()
+      })
+    }))
+
+    for own in replies {
+      expect own[4].contains(" captured=11110000 ") and own[5] == "released jobs=4\n"
+    }
+  })
+}
+
 // Runs the server beside scripted clients, and returns all that each one received.
 fn play(clients: [Client], time: Duration = 10s) -> Map<Text, Text> {
   peers.play(clients, time, () => {

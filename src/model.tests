@@ -84,6 +84,40 @@ pub fn Model.answer(edit self, request: Str) -> Text {
   "done job={@jobs} from={from} path={or_dash(path)} captured={or_dash(captured)} end={@state}\n"
 }
 
+// Returns what each client is told, if they all send their lines ahead and are first queued in this
+// order. A client whose lines end inside a hold is told `expired`.
+pub fn take_turns(scripts: [List<Text>], expired: Str) -> List<Text> {
+  var plain = Model {}, heard = List<Text>.filled(scripts.size, "")
+  var unread = scripts.map(script => Deque.of(copy script))
+  var queue = Deque.of(List.filled_by(scripts.size, at => at))
+  while queue.pop_front() is some(client) {
+    first = unread[client].pop_front() else continue
+    queue.push_back(client)
+    if first.starts_with("job ") {
+      heard[client].add(plain.answer(first))
+      continue
+    }
+
+    heard[client].add("held state={plain.state}\n")
+    jobs_before = plain.jobs
+    loop {
+      line = unread[client].pop_front() else {
+        heard[client].add(expired)
+        break
+      }
+
+      if line == "release\n" {
+        heard[client].add("released jobs={plain.jobs - jobs_before}\n")
+        break
+      }
+
+      heard[client].add(plain.answer(line))
+    }
+  }
+
+  heard
+}
+
 fn or_dash(bits: Str) -> Str {
   if bits.is_empty() { "-" } else { bits }
 }

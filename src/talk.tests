@@ -2,13 +2,14 @@
 // serve connections as main does, but can start the controller late or slow it, so that jobs pile
 // up.
 import fake_net
+import sim
 import test_peers { Client, Step, send }
 import server/fakes { FakeSignal }
 import server/mailbox
 import ./controller { Controller }
 import ./job_queue { Jobs }
 import ./machine { State }
-import ./model { Model, request_for }
+import ./model { Model, request_for, take_turns }
 import ./peers { Transcript, client, expired }
 
 with Jobs = mailbox.new()
@@ -235,6 +236,81 @@ test "a client that leaves while it waits for a hold keeps nobody waiting" with 
 
   expect transcript.heard.get("bob") == replies_to([("bob", read_a)]).get("bob")
   expect transcript.heard_around("bob", 1000)
+}
+
+data SmallJob { start: State, steps: [u8; 6] }
+type Visit = alone(SmallJob) | holding(SmallJob, SmallJob?)
+data Plan { visits: List<Visit>, overstays: Bool } where visits.size <= 4
+type Plans = List<Plan> where 2 <= it.size <= 4
+
+fn SmallJob.line(self) -> Text { request_for(@start.name, @steps) }
+
+fn Plan.lines(self) -> List<Text> {
+  var lines = List<Text>()
+  for visit in @visits {
+    match visit {
+      :alone(job) => lines.push(job.line())
+      :holding(first, second) => {
+        lines.append(["hold 3\n", first.line()])
+        if second is some(job) { lines.push(job.line()) }
+        lines.push("release\n")
+      }
+    }
+  }
+
+  if @overstays { lines.append(["hold 2\n", write_b]) }
+  lines
+}
+
+test "any mix of jobs and holds gets the plain model's turns" (plans: Plans) with fake_net {
+  scripts = plans.map(plan => plan.lines())
+  clients =
+    List.filled_by(plans.size, at => client("{at}", [send(100 + 200 * at, scripts[at].join(""))]))
+
+  // Every turn has a job, which takes long enough for the last client to be back in the queue.
+  heard = play(clients, () => {
+    if tasks.sleep(1s) is :woke { run_slowly(500ms) }
+  }).heard
+
+  for at, expected in take_turns(scripts, expired) { expect heard.get("{at}") == expected }
+}
+
+test "a connection that crashes gives up its hold, granted or not" with fake_net {
+  sim.allow_panics(1)
+  controller_starts = each(0s, 1s)
+  clients = [
+    client("ann", [send(100, "hold 600\n")]),
+    Client {
+      name: "bob",
+      steps: [Step { after_ms: 300, action: :dial(8090) }, send(0, "job idle - -\n")],
+    },
+  ]
+
+  began = Clock.monotonic()
+  transcript = peers.play(clients, 5s, () => {
+    _ = listener.serve(
+      "127.0.0.1",
+      8090,
+      options,
+      _ => {},
+      connection => {
+        is_ann = Clock.monotonic() - began < 300ms
+        tasks.cancel_when(
+          () => handle_connection(edit connection),
+          () => {
+            if tasks.sleep(if is_ann { 600ms } else { forever }) is :woke { panic("a crash") }
+          },
+        )
+      },
+      send_goodbye,
+      background: () => {
+        if tasks.sleep(controller_starts) is :woke { job_queue.drive_controller() }
+      },
+    )
+  })
+
+  expect transcript.heard.get("bob") == "done job=1 from=reset path=0 captured=- end=idle\n"
+  expect transcript.heard_around("bob", max(600, controller_starts.ms()))
 }
 
 const busy = "error busy the server has no room, so try again later\n"
