@@ -56,6 +56,8 @@ pub fn serve(run: fn(edit Controller, Job) -> Report) {
 
 // Ends any hold and allows no more, and then waits until it's interrupted.
 fn stop_holds() {
+  claim before ask(message) { message is :stop_holds }
+
   _ = ask(:stop_holds)
   _ = tasks.sleep(forever)
 }
@@ -91,6 +93,18 @@ fn carry_out(
 }
 
 fn ask(take message: Message) -> Answer {
+  // The message is queued once, as it is and with the time, and the answer is the queue's own.
+  claim mailbox.call.calls.size == 1
+  claim before mailbox.call<Envelope, Answer>(_, queued, _) {
+    queued.message == message and last Clock.monotonic() returned now and queued.queued_at == now
+  }
+
+  claim if mailbox.call failed _ {
+    result is :stopping
+  } else {
+    last mailbox.call<Envelope, Answer>(_, _, _) returned answer and result == answer
+  }
+
   // This only fails as the server stops.
   mailbox.call(Jobs, Envelope { message, queued_at: Clock.monotonic() }) catch _ { :stopping }
 }
@@ -100,10 +114,63 @@ pub unique type Hold { pub readonly id: HoldId, ends: MonotonicTime? = none } cl
 
 pub fn Hold.has_expired(self) -> Bool { @ends is some(ends) and ends <= Clock.monotonic() }
 
-fn give_up(id: HoldId) { _ = ask(:release(id)) }
+// This doesn't use `ask`, since it may run at any point, and `submit` couldn't count those calls.
+fn give_up(id: HoldId) {
+  claim mailbox.call.calls.size == 1
+  claim before mailbox.call<Envelope, Answer>(_, queued, _) { queued.message == :release(id) }
+
+  _ = mailbox.call(Jobs, Envelope {
+    message: :release(id),
+    queued_at: Clock.monotonic(),
+  }) catch _ {}
+}
 
 // Carries out a client's request in its turn, and keeps `hold` up to date.
 pub fn submit(edit hold: Hold?, take request: Request) -> Reply {
+  spec held = (old hold)?.id
+
+  // A request is queued once, as it is. A holder's job never goes into the line, where it could
+  // run after somebody else's.
+  claim ask.calls.size <= 1
+  claim before ask(message) {
+    match (request, held) {
+      (:job(job), none) => message == :queue(:job(job))
+      (:job(job), some(id)) => message == :held_job(id, job)
+      (:hold(seconds), none) => message is :queue(:hold(_, asked)) and asked == seconds
+      (:release, some(id)) => message == :release(id)
+      (:hold(_), some(_)) | (:release, none) => false
+    }
+  }
+
+  claim (fails Refusal.already_held) == (old request is :hold(_) and held is not none)
+  claim (fails Refusal.not_held) == (old request is :release and held is none)
+  claim ask called or fails Refusal.already_held or fails Refusal.not_held
+
+  // The reply is the queue's answer, and a job's report is never dropped.
+  claim if succeeds {
+    last ask(_) returned answer and match result {
+      :done(report) => answer == :done(report)
+      :held(state) => answer is :held(at, _) and at == state
+      :released(jobs) => answer == :released(jobs)
+    }
+  }
+
+  claim succeeds or ask never returned :done(_)
+
+  // The client counts as a holder from its `hold` until its `released`.
+  claim if succeeds {
+    if result is :released(_) {
+      hold is none
+    } else if old request is :hold(_) {
+      hold is some(own)
+        and last ask(message) returned _
+        and message is :queue(:hold(id, _))
+        and id == own.id
+    } else {
+      hold?.id == held
+    }
+  }
+
   message: Message = match take request {
     :job(job) => if hold is some(own) { :held_job(own.id, job) } else { :queue(:job(job)) }
     :hold(seconds) => {

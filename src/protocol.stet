@@ -42,7 +42,25 @@ spec fn asks_for(words: [[u8]], job: Job) -> Bool {
     and spells(digits_of(words[3]), job.steps.map(step => step.input))
 }
 
+// Whether these words make this request, within the protocol's limits.
+spec fn means(words: [[u8]], request: Request) -> Bool {
+  match request {
+    :job(job) => asks_for(words, job) and job.steps.size <= 1_000_000
+    :hold(seconds) => words.size == 2
+      and words[0] == "hold"
+      and words[1].size <= 3
+      and words[1].parse_digits(10) == seconds
+      and 1 <= seconds <= 600
+    :release => words.size == 1 and words[0] == "release"
+  }
+}
+
 pub fn parse_request(line: [u8]) -> Request fails Refusal {
+  claim if succeeds { means(line.word_list(), result) }
+  claim every request: Request {
+    if means(line.word_list(), request) { succeeds }
+  }
+
   if line.words().first() == "job" { return :job(parse_job(line)) }
 
   // As in a job's line, the words are counted before they're listed.
@@ -112,6 +130,14 @@ spec fn field_for(bits: [Bool]) -> [u8] {
 }
 
 pub fn reply_line(reply: Reply) -> Text {
+  claim result.bytes == match reply {
+    :done(report) => report_line(report).bytes
+    :held(state) => "held state=".bytes + state.name.bytes + "\n".bytes
+    :released(jobs) => "released jobs=".bytes + signed_decimal(jobs) + "\n".bytes
+  }
+
+  claim result.bytes.count_of('\n') == 1
+
   match reply {
     :done(report) => report_line(report)
     :held(state) => "held state={state.name}\n"

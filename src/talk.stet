@@ -80,6 +80,22 @@ fn answer_requests(edit connection: Connection) {
 
 // Returns none once the client's hold has expired, even if it has sent more.
 fn next_line(edit connection: Connection, hold: Hold?) -> List<u8>? {
+  // At most one line is read, and it's returned as it is, unless the hold has expired.
+  claim never uses network except [Connection.read_line, Connection.read_line_or]
+  claim Connection.read_line_or.calls.size <= 1
+  claim before Connection.read_line(_, _) {
+    Connection.read_line never called and Connection.read_line_or never called
+  }
+
+  claim before Connection.read_line_or(_, _, _, _) { Connection.read_line never called }
+  claim if succeeds {
+    match result {
+      some(line) => (last Connection.read_line(_, _) returned read and read == line)
+        or (last Connection.read_line_or(_, _, _, _) returned some(read) and read == line)
+      none => hold is not none
+    }
+  }
+
   some(own) = hold else return connection.read_line(max_line_size)
   if own.has_expired() { return none }
   line = connection.read_line_or(max_line_size, own.id, () => own.has_expired()) catch reason {

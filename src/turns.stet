@@ -29,11 +29,22 @@ fn Hold.admits(self, id: HoldId, queued_at: MonotonicTime) -> Bool {
 }
 
 // `Caller` says whom to answer.
-pub type Turns<Caller> {
+pub type Turns<Caller: Copy> {
   line: Deque<(Caller, Turn)> = Deque(),
   hold: Hold? = none,
   is_stopping: Bool = false,
+  last_turn: ProofOnly<(Turn, MonotonicTime)?> = proof_only(none),  // and when it was given
 }
+  // A hold only lasts while its turn is the last that was given, and has just the time asked for.
+  claim if @hold is some(hold) {
+    @last_turn is some((:hold(id, seconds), given_at))
+      and hold.id == id
+      and hold.ends == given_at + 1s * seconds
+  }
+
+  claim if @is_stopping { @hold is none }
+
+spec fn is_hold_of(turn: Turn, id: HoldId) -> Bool { turn is :hold(own, _) and own == id }
 
 pub fn Turns.new() -> Turns<Caller> { Turns {} }
 
@@ -48,6 +59,41 @@ pub fn Turns.receive(
   take message: Message,
   queued_at: MonotonicTime,
 ) -> Decision? {
+  // The only job that passes the line is a holder's. Nobody has had a turn since its hold, and it
+  // was queued within the time that was asked for.
+  claim if result is some(:run(job)) {
+    old message is :held_job(id, sent)
+      and sent == job
+      and @last_turn is some((:hold(granted, seconds), given_at))
+      and granted == id
+      and queued_at < given_at + 1s * seconds
+  }
+
+  // A message gives nobody a turn, and can't undo a shutdown.
+  claim result is not some(:grant(_)) and @last_turn == old @last_turn
+  claim @is_stopping == (old @is_stopping or old message is :stop_holds)
+  claim if result is some(:expired) { not @is_stopping }
+
+  // A newcomer goes to the back, and nobody leaves the line unless they've given up their hold.
+  claim (result is none) == (old message is :queue(_))
+  claim match old message {
+    :queue(turn) => identical(@line.items(), (old @line).items() + [(old caller, turn)])
+    :release(id) if result is not some(:released(_)) =>
+      identical(@line.items(), (old @line).items().filter(entry => not is_hold_of(entry.1, id)))
+    else => identical(@line.items(), (old @line).items())
+  }
+
+  // Within its time, the holder's jobs are run and counted, and its release ends the hold. Nobody
+  // else's message touches it.
+  claim match (old message, old @hold) {
+    (:held_job(id, job), some(hold)) if id == hold.id and queued_at < hold.ends =>
+      result == :run(job) and @hold is some(after) and after.jobs == hold.jobs + 1
+    (:release(id), some(hold)) if id == hold.id and queued_at < hold.ends =>
+      result == :released(hold.jobs) and @hold is none
+    (:stop_holds, _) => @hold is none
+    else => @hold == old @hold and result is none | some(:expired | :stopping)
+  }
+
   match take message {
     :queue(turn) => {
       @line.push_back((caller, turn))
@@ -85,14 +131,41 @@ fn Turns.release(edit self, id: HoldId, queued_at: MonotonicTime) -> Decision {
 
 // Ends the hold if its time is up, and then returns its id.
 pub fn Turns.expire(edit self, now: MonotonicTime) -> HoldId? {
+  claim if old @hold is some(hold) and hold.ends <= now {
+    @hold is none and result == hold.id
+  } else {
+    @hold == old @hold and result is none
+  }
+
+  claim identical(self, Turns { ..old self, hold: @hold })
+
   if now < (try @deadline()) { return none }
   @hold.take()?.id
 }
 
 // Gives the oldest in line its turn, unless the controller is held.
 pub fn Turns.next(edit self, now: MonotonicTime) -> (Caller, Decision)? {
+  // Nobody gets a turn during a hold, and nobody is kept waiting otherwise.
+  claim (result is none) == (old @hold is not none or (old @line).items().is_empty())
+  claim if result is none { identical(self, old self) }
+  claim @is_stopping == old @is_stopping
+
+  // The turn goes to the oldest, who gets what they asked for, and the rest keep their order.
+  claim if result is some((caller, decision)) {
+    (first, turn) = (old @line).items()[0]
+    identical(caller, first)
+      and identical(@line.items(), (old @line).items()[1..])
+      and @last_turn == (turn, now)
+      and match turn {
+        :job(job) => decision == :run(job) and @hold is none
+        :hold(_, _) if @is_stopping => decision == :stopping
+        :hold(_, _) => @hold is some(hold) and hold.jobs == 0 and decision == :grant(hold.ends)
+      }
+  }
+
   if @hold is not none { return none }
   (caller, turn) = try @line.pop_front()
+  @last_turn = proof_only((turn, now))
   match take turn {
     :job(job) => (caller, :run(job))
     :hold(_, _) if @is_stopping => (caller, :stopping)
