@@ -2,7 +2,8 @@
 
 A TCP server where many test clients queue jobs on one simulated scan controller. Before each job,
 it clocks in the shortest path to the state that the job declared. Then it runs the job whole, and
-tells that client what it inserted and which bits the job captured.
+tells that client what it inserted and which bits the job captured. A client can hold the
+controller for a whole test, so that nobody else's job runs between its own.
 
     stet build
     tmp/main --listen 127.0.0.1:9000
@@ -10,44 +11,67 @@ tells that client what it inserted and which bits the job captured.
 There's no sign-in, so listen only where the lab's own programs can reach.
 
 ## The protocol
-A client sends one line for each job, and gets one line back for each, in the same order.
+A client sends one line for each request, and gets one line back for each, in the same order.
 
-    job START MODES INPUTS
-    done job=NUMBER from=STATE path=BITS captured=BITS end=STATE
+| Request | Reply |
+|-|-|
+| `job START MODES INPUTS` | `done job=NUMBER from=STATE path=BITS captured=BITS end=STATE` |
+| `hold SECONDS` | `held state=STATE` |
+| `release` | `released jobs=COUNT` |
 
 MODES and INPUTS have one bit for each step, first step first: the mode bit, and the bit that's
 offered to the scan chain. A job has up to 1,000,000 steps, and `-` stands for no bits. In the
 reply, `job` counts all clients' jobs from 1, `from` is where the controller was, `path` has the
 mode bits that were inserted, and `end` is where the job left it.
 
-This stores 5 in register A, adds it to B three times, and reads 15 back. In bash:
+This test holds the controller, resets the device, stores 5 in register A, adds it to B three times,
+and reads 15 back. In bash:
 
     exec 3<>/dev/tcp/127.0.0.1/9000
+    echo 'hold 10' >&3
+    echo 'job reset - -' >&3
     echo 'job shift_a 0000000011 1010000000' >&3
     echo 'job run 000 000' >&3
     echo 'job shift_b 00000000 00000000' >&3
-    head -n 3 <&3
+    echo 'release' >&3
+    head -n 6 <&3
 
-It prints:
+On a fresh server, it prints:
 
-    done job=1 from=reset path=0100 captured=00000000 end=store_a
-    done job=2 from=store_a path=10 captured=- end=run
-    done job=3 from=run path=11100 captured=11110000 end=shift_b
+    held state=reset
+    done job=1 from=reset path=- captured=- end=reset
+    done job=2 from=reset path=0100 captured=00000000 end=store_a
+    done job=3 from=store_a path=10 captured=- end=run
+    done job=4 from=run path=11100 captured=11110000 end=shift_b
+    released jobs=4
 
-Another client's job may run between two of yours and change the device, so put steps that depend
-on each other in one job.
+Outside a hold, another client's job may run between two of yours and change the device.
 
-A client may send jobs ahead, but it has to read its replies as it goes. The server reads no more
+A client may send requests ahead, but it has to read its replies as it goes. The server reads no more
 from it while they're backed up, and drops the jobs that it hasn't queued yet if the client hangs up.
 
-A job that's refused doesn't run. The client gets `error CODE EXPLANATION`, and the connection is
-closed. The codes are `bad_request`, `unknown_state`, `bad_bits`, `length_mismatch`, `too_long` and
-`busy`.
+A request that's refused does nothing. The client gets `error CODE EXPLANATION`, and the connection is
+closed. The codes are `bad_request`, `unknown_state`, `bad_bits`, `length_mismatch`, `too_long`,
+`busy`, `already_held` (a `hold` from the holder), `not_held` (a `release` from anyone else) and
+`hold_expired`.
+
+### Holds
+A `hold` waits in the queue as a job does, and `held` says where the controller is when its turn
+comes. From then on only the holder's jobs run. Other clients wait, and go on in their queued order
+when the hold ends. `released` says how many jobs ran in it. Neither request clocks anything or takes
+a job number, and a client that holds again goes to the back.
+
+A hold also ends in these ways. A job that the holder has already queued still runs whole.
+- **Its time is up.** SECONDS is 1 to 600, in one to three digits, and counts from when the hold is
+  granted. After the replies to its jobs that ran, the holder is sent `hold_expired` without having
+  to ask, and is disconnected. None of its later jobs runs.
+- **Its connection ends.** A client that's silent for a minute is disconnected, even in a longer hold.
+- **The server gets SIGTERM.** The holder, and clients waiting for a hold, are closed with no message.
 
 ## The machine
-This table and the device behind it are stand-ins for the lab's own (see NOTES.md). The device has
-two 8-bit registers, A and B, and an 8-bit scan chain. Everything starts at zero, in `reset`. The
-rows with `x` stand for two states each, one for `a` and one for `b`.
+This table and the device behind it are the lab's own. The device has two 8-bit registers, A and B,
+and an 8-bit scan chain. Everything starts at zero, in `reset`. The rows with `x` stand for two
+states each, one for `a` and one for `b`.
 
 | State | Mode 0 | Mode 1 | What the device does |
 |-|-|-|-|
@@ -77,15 +101,27 @@ About the lines, once one has been read:
 - A line that's accepted gives the start that it names, and pairs each mode bit with the input bit
   at the same position. Every well-formed job of up to 1,000,000 steps is accepted, and no longer
   one.
-- A report is written as exactly one line, with each field in its place.
+- A line is taken as `hold` or `release` just when it's a well-formed one, with the seconds it names.
+- A `done`, `held` or `released` reply is exactly one line, with each field in its place.
+
+About the rules for whose turn it is, in src/turns.stet:
+- Jobs and holds join the back of the line, and the turn always goes to the oldest. One only leaves
+  without a turn if it's a hold that its client gave up.
+- Nobody gets a turn during a hold, and nobody is refused one otherwise.
+- The only jobs that pass the line are the holder's. One is run just when its hold is still on, so
+  that nobody has had a turn since, and it was queued within the time that was asked for.
+- A hold is ended by its own release, which has the count of its jobs, by its time being up, or by a
+  shutdown, and by nothing else. Only the current hold can expire, and none is granted in a shutdown.
 
 About a connection:
-- A job is only queued for the line that was just read, and only once. None is queued after the
+- A request is only queued for the line that was just read, and only once. None is queued after the
   connection has seen that the server is shutting down.
-- Before the next line is read, a reply is handed over for sending. It's the report that the queue
-  returned for that line's job, or the refusal if the line isn't a job.
-- Every report that the queue returns is handed over, and none is still held back when that client's
-  next job is queued.
+- Before the next line is read, a reply is handed over for sending. It's what the queue returned for
+  that line's request, or its refusal. The only other thing that's sent is `hold_expired`.
+- Every report that the queue returns is handed over, and no reply is still held back when that
+  client's next request is queued.
+- A job that's submitted with a hold never joins the line. `already_held` and `not_held` are given
+  just when they should be, and without waiting in the queue.
 - While it's being served, only whole lines are read from it, and only those replies are written.
 
 About the two ends of the queue:
@@ -93,24 +129,29 @@ About the two ends of the queue:
 - Only the queue's task runs jobs. Each one that it's handed is run once, unchanged, and answered
   with that run's report.
 
-The proofs stop at the sockets and at the queue itself, which is a library's mailbox and
-`job_queue.serve`. They don't say that the queue keeps its order, hands each job over once or returns
-the right report, or that a reply arrives. Those are tested.
+The proofs stop at the sockets, at a library's mailbox and at `job_queue.serve`, which applies the
+rules for turns. They don't say that requests reach those rules in order, that each decision is
+carried out once and answered to the right client, or that a reply arrives. Those are tested.
 
 ## What's only tested
 - What a single clock does: that the table and the device are as described above. They're compared
   with a separate plain model.
-- Splitting a client's bytes into lines, that the largest job fits in one, and which code a refused
+- Splitting a client's bytes into lines, that the largest job fits in one, and which code a malformed
   line gets.
 - That jobs run one at a time on one controller, and that each report goes to the client that sent
   the job. Simulated clients race, split their lines, hang up and stop reading, and a hundred real
   ones run against the built server.
 - That jobs which wait together run in the order they were queued, and that clients take turns when
   one has sent far ahead.
+- That the running server keeps to the rules for holds. Generated mixes of jobs and holds are compared
+  with a plain model, and twenty real clients race through 600 tests.
+- That a hold expires on time and its holder is told, even if it's still sending or has stopped
+  reading. That it ends with its connection, even in a crash, and at SIGTERM. That nobody is
+  disconnected for waiting.
 - That a refused line closes the connection.
 - That a shutdown runs the waiting jobs for a second, starts none after that, and answers those that
   ran. That's simulated under generated loads, and thirty real clients send back to back. Replies
-  that can't be delivered in its 4 s are lost (see NOTES.md).
+  that can't be delivered in its 4 s are lost.
 - The `busy` reply when there's no room for another connection, and the one-minute limits on silence
   and on unread replies.
 - That a server with 128 MB takes only as many clients as can all run the largest jobs at once.
