@@ -107,7 +107,7 @@ About the lines, once one has been read:
 About the rules for whose turn it is, in src/turns.stet:
 - Jobs and holds join the back of the line, and the turn always goes to the oldest. One only leaves
   without a turn if it's a hold that its client gave up.
-- Nobody gets a turn during a hold, and nobody is refused one otherwise.
+- Nobody gets a turn during a hold, and nobody is passed over otherwise.
 - The only jobs that pass the line are the holder's. One is run just when its hold is still on, so
   that nobody has had a turn since, and it was queued within the time that was asked for.
 - A hold is ended by its own release, which has the count of its jobs, by its time being up, or by a
@@ -117,7 +117,7 @@ About a connection:
 - A request is only queued for the line that was just read, and only once. None is queued after the
   connection has seen that the server is shutting down.
 - Before the next line is read, a reply is handed over for sending. It's what the queue returned for
-  that line's request, or its refusal. The only other thing that's sent is `hold_expired`.
+  that line's request, or its refusal. A holder may be handed `hold_expired` in its place.
 - Every report that the queue returns is handed over, and no reply is still held back when that
   client's next request is queued.
 - A job that's submitted with a hold never joins the line. `already_held` and `not_held` are given
