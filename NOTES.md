@@ -1,7 +1,11 @@
 # Notes
 
 ## Open questions
-None.
+- **What should `continue` do when another client has moved the controller?** The ticket says that
+  the controller is already where my last job ended, so the reply has `path=-`. But unless both jobs
+  are in one hold, somebody else's may run between them and end elsewhere. Inserting nothing would
+  then break rule 1, so the shortest path back is inserted and reported, as for a named START. That
+  restores the state, but not the device. The alternative is to refuse such a job.
 
 ## Rules that must always hold
 1. My job starts in the state that I declared, whatever the job before it left behind.
@@ -15,6 +19,9 @@ None.
 7. If I hold the controller, nobody else's job runs between my `held` and any job of mine that runs
    before my `released`.
 8. Nobody can keep the controller beyond the time that they asked for, except to finish one job.
+9. If I cut a job into pieces inside a hold, and send each after the first with `continue`, the pieces
+   capture the same bits as the uncut job, and leave the controller and the device as it would.
+10. A `continue` from a connection that has run no job clocks nothing and takes no job number.
 
 ## Other rules
 - The state table and the device in README.md are the lab's own.
@@ -43,6 +50,10 @@ None.
 - An inserted path is clocked like any other steps, with the input bit 0. So if it goes through a
   load or a store state, the device loads or stores.
 - A job with no steps just moves the controller to its start.
+- `continue` declares the `end` of this connection's last job, whatever has run since and whatever a
+  `held` said. The job is then treated just as if it had named that state.
+- `nothing_to_continue` is only for a well-formed line. It's given without waiting in the queue, and
+  ends a hold as any refusal does.
 - Lines end with LF or CR LF. Any run of spaces, tabs, form feeds or CRs separates words. A blank
   line is refused. So is one of over 2,000,064 bytes, as `too_long`, however few steps it has.
 - A connection that begins as HTTP or TLS does is closed with no message.
