@@ -16,16 +16,17 @@ pub const max_line_size = 2 * max_steps + 64
 const no_bits = "-"
 
 // Why a line was refused.
-pub table Refusal | explanation: Str {
-  bad_request     | "expected: job START MODES INPUTS, hold SECONDS (1 to 600) or release"
-  unknown_state   | "START isn't one of the sixteen states"
-  bad_bits        | "MODES and INPUTS are strings of 0 and 1, or - for no steps"
-  length_mismatch | "MODES and INPUTS need one bit each for every step"
-  too_long        | "the job has too many steps"
-  busy            | "the server has no room, so try again later"
-  already_held    | "this connection already holds the controller"
-  not_held        | "this connection doesn't hold the controller"
-  hold_expired    | "the hold's time is up, so no more of its jobs run"
+pub table Refusal     | explanation: Str {
+  bad_request         | "expected: job START MODES INPUTS, hold SECONDS (1 to 600) or release"
+  unknown_state       | "START isn't one of the sixteen states, or the word continue"
+  bad_bits            | "MODES and INPUTS are strings of 0 and 1, or - for no steps"
+  length_mismatch     | "MODES and INPUTS need one bit each for every step"
+  too_long            | "the job has too many steps"
+  busy                | "the server has no room, so try again later"
+  already_held        | "this connection already holds the controller"
+  not_held            | "this connection doesn't hold the controller"
+  hold_expired        | "the hold's time is up, so no more of its jobs run"
+  nothing_to_continue | "this connection hasn't run a job yet"
 }
 
 // The digits of a field of bits, as it's written in a request.
@@ -34,18 +35,18 @@ spec fn digits_of(field: [u8]) -> [u8] {
 }
 
 // Whether these words ask for this job, with each mode bit beside the input bit at its position.
-spec fn asks_for(words: [[u8]], job: Job) -> Bool {
+spec fn asks_for(words: [[u8]], last_end: State?, job: Job) -> Bool {
   words.size == 4
     and words[0] == "job"
-    and words[1] == job.start.name
+    and (words[1] == job.start.name or (words[1] == "continue" and last_end == job.start))
     and spells(digits_of(words[2]), job.steps.map(step => step.mode))
     and spells(digits_of(words[3]), job.steps.map(step => step.input))
 }
 
 // Whether these words make this request, within the protocol's limits.
-spec fn means(words: [[u8]], request: Request) -> Bool {
+spec fn means(words: [[u8]], last_end: State?, request: Request) -> Bool {
   match request {
-    :job(job) => asks_for(words, job) and job.steps.size <= 1_000_000
+    :job(job) => asks_for(words, last_end, job) and job.steps.size <= 1_000_000
     :hold(seconds) => words.size == 2
       and words[0] == "hold"
       and words[1].size <= 3
@@ -55,13 +56,14 @@ spec fn means(words: [[u8]], request: Request) -> Bool {
   }
 }
 
-pub fn parse_request(line: [u8]) -> Request fails Refusal {
-  claim if succeeds { means(line.word_list(), result) }
+// `last_end` is where the connection's last job ended, if it has run one.
+pub fn parse_request(line: [u8], last_end: State? = none) -> Request fails Refusal {
+  claim if succeeds { means(line.word_list(), last_end, result) }
   claim every request: Request {
-    if means(line.word_list(), request) { succeeds }
+    if means(line.word_list(), last_end, request) { succeeds }
   }
 
-  if line.words().first() == "job" { return :job(parse_job(line)) }
+  if line.words().first() == "job" { return :job(parse_job(line, last_end)) }
 
   // As in a job's line, the words are counted before they're listed.
   if line.words().count() > 2 { fail Refusal.bad_request }
@@ -77,15 +79,16 @@ fn parse_seconds(digits: [u8]) -> Seconds? {
   Seconds.of(try digits.parse_digits(10))
 }
 
-// Reads `job START MODES INPUTS`.
-pub fn parse_job(line: [u8]) -> Job fails Refusal {
+// Reads `job START MODES INPUTS`. A START of `continue` just stands for `last_end`, since another
+// client may have moved the controller by the time the job runs.
+pub fn parse_job(line: [u8], last_end: State? = none) -> Job fails Refusal {
   claim if succeeds {
-    asks_for(line.word_list(), result) and result.steps.size <= 1_000_000
+    asks_for(line.word_list(), last_end, result) and result.steps.size <= 1_000_000
   }
 
   // A line that asks for a job of an allowed size is never refused.
   claim every job: Job {
-    if asks_for(line.word_list(), job) and job.steps.size <= 1_000_000 { succeeds }
+    if asks_for(line.word_list(), last_end, job) and job.steps.size <= 1_000_000 { succeeds }
   }
 
   text = line.utf8() else fail Refusal.bad_request
@@ -93,9 +96,13 @@ pub fn parse_job(line: [u8]) -> Job fails Refusal {
   // The words are counted first, since a list of a million short ones would dwarf the line.
   if text.words().count() != 4 { fail Refusal.bad_request }
   ["job", start_name, modes, inputs] = text.words().list() else fail Refusal.bad_request
-  start = State.from_name(start_name) else fail Refusal.unknown_state
+  named = State.from_name(start_name)
+  if named is none and start_name != "continue" { fail Refusal.unknown_state }
 
-  Job { start, steps: pair_up(parse_bits(modes), parse_bits(inputs)) }
+  // A malformed line gets the same code whether or not there's a job to continue.
+  steps = pair_up(parse_bits(modes), parse_bits(inputs))
+  start = named else last_end else fail Refusal.nothing_to_continue
+  Job { start, steps }
 }
 
 // Whether `digits` has a 0 or a 1 for each of `bits`, in order.

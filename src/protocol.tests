@@ -28,7 +28,40 @@ test "the largest job's line is short enough to be read, whatever its start" {
   for start in State.all {
     expect "job {start.name} {most} {most}".size <= max_line_size
   }
+
+  expect "job continue {most} {most}".size <= max_line_size
 }
+
+test "continue stands for where the last job ended, and a named start doesn't" {
+  last_end = each(State.all)
+  expect parse_request("job continue 01 11", last_end) == parse_request("job {last_end.name} 01 11")
+  expect parse_request("job run - -", last_end) == :job(Job { start: :run, steps: [] })
+}
+
+expect parse_request("job continue - -", last_end: none) fails :nothing_to_continue
+expect parse_request("job continue 0 0", last_end: none) fails :nothing_to_continue
+
+test "a malformed continue gets a named start's code, whoever sends it" {
+  last_end: State? = each(none, :idle)
+  start = each("continue", "idle")
+  too_many = "0".repeat(1_000_001)
+  expect parse_request("job {start} 012 000", last_end) fails :bad_bits
+  expect parse_request("job {start} 0 02", last_end) fails :bad_bits
+  expect parse_request("job {start} 0 00", last_end) fails :length_mismatch
+  expect parse_request("job {start} {too_many} {too_many}", last_end) fails :too_long
+  for line in ["job {start}", "job {start} 0", "job {start} 0 0 0", "{start} 0 0"] {
+    expect parse_request(line, last_end) fails :bad_request
+  }
+}
+
+test "any other word is an unknown state, even before bad bits" {
+  last_end: State? = each(none, :idle)
+  start = each("Continue", "CONTINUE", "continued", "cont")
+  bits = each("- -", "2 00")
+  expect parse_request("job {start} {bits}", last_end) fails :unknown_state
+}
+
+expect Refusal.unknown_state.explanation.words().has("continue")
 
 expect parse_request("job idle - -") == :job(Job { start: :idle, steps: [] })
 expect parse_request("job nowhere - -") fails :unknown_state
