@@ -3,6 +3,7 @@ import net
 import tasks
 import server/listener { Connection }
 import ./job_queue { Hold }
+import ./machine { State }
 import ./protocol { Refusal, max_line_size }
 
 pub const options: listener.Options = listener.Options {
@@ -64,6 +65,7 @@ pub fn handle_connection(edit connection: Connection) {
 
 fn answer_requests(edit connection: Connection) {
   var hold: Hold? = none
+  var last_end: State? = none  // where this connection's last job ended
   loop {
     connection.mark_idle()  // A shutdown doesn't wait for a connection that is between jobs.
     line = next_line(edit connection, hold)
@@ -72,7 +74,9 @@ fn answer_requests(edit connection: Connection) {
     // A client that sends back to back is never between jobs, so the listener wouldn't stop it.
     if listener.is_draining() { fail listener.EndReason.draining }
 
-    reply = job_queue.submit(edit hold, protocol.parse_request(line else fail Refusal.hold_expired))
+    request = protocol.parse_request(line else fail Refusal.hold_expired, last_end)
+    reply = job_queue.submit(edit hold, request)
+    if reply is :done(report) { last_end = report.end }
     connection.send(protocol.reply_line(reply))
     connection.flush()
   }

@@ -5,13 +5,20 @@ import ./harness
 
 const max_steps = 1_000_000
 
-// Sends requests on a new connection, and returns the replies.
+// Sends requests ahead on a new connection, and returns the replies, which it reads as it goes.
 fn exchange(port: net.Port, requests: [Text]) -> List<Text> {
   connection = net.connect("127.0.0.1", port)
-  connection.add(requests.join("").bytes)
+  (_, replies) = tasks.all(
+    () => connection.add(requests.join("").bytes),
+    () => read_replies(connection, requests.size),
+  )
 
+  replies
+}
+
+fn read_replies(connection: net.Conn, count: Size) -> List<Text> {
   var received = List<u8>(), replies = 0
-  while replies < requests.size {
+  while replies < count {
     more = connection.next() else panic("the server closed the connection")
     replies += more.count(byte => byte == '\n')
     received.extend(more)
@@ -32,6 +39,17 @@ fn expect_too_long(port: net.Port, steps: Size) {
   if not reply.starts_with("error too_long ") { panic("{steps} steps weren't refused") }
 }
 
+// Fills the chain with ones in the largest job, and reads them in the largest that continues it.
+fn continue_largest_job(port: net.Port) {
+  (zeros, ones) = ("0".repeat(max_steps), "1".repeat(max_steps))
+  replies = exchange(port, ["job shift_a {zeros} {ones}\n", "job continue {zeros} {zeros}\n"])
+  expected = [
+    "done job=1 from=reset path=0100 captured={zeros[..8]}{ones[8..]} end=shift_a",
+    "done job=2 from=shift_a path=- captured={ones[..8]}{zeros[8..]} end=shift_a",
+  ]
+  if replies != expected { panic("the largest job wasn't continued") }
+}
+
 fn main() {
   port = harness.port()
   server = harness.start()
@@ -40,7 +58,10 @@ fn main() {
   expect_too_long(port, max_steps + 1)
   expect_too_long(port, max_steps + 1000)
 
-  // Ten clients send the largest job, while ninety queue a hundred small ones each.
+  continue_largest_job(port)
+
+  // Ten clients send the largest job, while ninety queue a hundred small ones each. Two jobs have
+  // already run.
   numbers = tasks.map_index(100, client => {
     if client < 10 {
       run_client(port, client, 1, max_steps)
@@ -49,7 +70,7 @@ fn main() {
     }
   })
 
-  if numbers.flat_map(own => own).sorted() != List.filled_by(10 + 90 * 100, at => at + 1) {
+  if numbers.flat_map(own => own).sorted() != List.filled_by(10 + 90 * 100, at => at + 3) {
     panic("a job was lost or ran twice")
   }
 
