@@ -382,6 +382,25 @@ test "concurrent clients' replies match some sequential order of whole jobs" wit
   })
 }
 
+test "clients that race each other all continue from their own last end" with scenarios {
+  starts = ["shift_a", "run", "pause_b"]
+  with_server(() => {
+    replies = simulate(only: [], () => tasks.map_index(starts.size, number => {
+      [starts[number], "continue", "continue"].map(start => {
+        reply = write_bytes("client-{number}", "job {start} 00 11\n", 30s)
+        (starts[number], reply.bytes().utf8_lossy())
+      })
+    }))
+
+    // Each client's steps stay in its first start, so every job is answered as if it had named
+    // that.
+    var plain = Model {}
+    for (start, reply) in replies.flat_map(own => own).sorted_by(((_, reply)) => reply[..]) {
+      expect reply == plain.answer("job {start} 00 11")
+    }
+  })
+}
+
 test "tests that race each other inside holds all read back their own sum" with scenarios {
   lines = [
     "hold 10\n",

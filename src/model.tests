@@ -84,6 +84,15 @@ pub fn Model.answer(edit self, request: Str) -> Text {
   "done job={@jobs} from={from} path={or_dash(path)} captured={or_dash(captured)} end={@state}\n"
 }
 
+// As `answer`, for a client that has been told `heard` so far. A `continue` declares the `end` in
+// the reply to its last job.
+fn Model.answer_after(edit self, heard: Str, request: Str) -> Text {
+  bits = request.strip_prefix("job continue ") else return @answer(request)
+  start = heard.words().filter_map(word => word.strip_prefix("end=")).last()
+    else panic("nothing to continue")
+  @answer("job {start} {bits}")
+}
+
 // Returns what each client is told, if they all send their lines ahead and are first queued in this
 // order. A client whose lines end inside a hold is told `expired`.
 pub fn take_turns(scripts: [List<Text>], expired: Str) -> List<Text> {
@@ -94,7 +103,7 @@ pub fn take_turns(scripts: [List<Text>], expired: Str) -> List<Text> {
     first = unread[client].pop_front() else continue
     queue.push_back(client)
     if first.starts_with("job ") {
-      heard[client].add(plain.answer(first))
+      heard[client] += plain.answer_after(heard[client], first)
       continue
     }
 
@@ -111,7 +120,7 @@ pub fn take_turns(scripts: [List<Text>], expired: Str) -> List<Text> {
         break
       }
 
-      heard[client].add(plain.answer(line))
+      heard[client] += plain.answer_after(heard[client], line)
     }
   }
 

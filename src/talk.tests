@@ -159,7 +159,7 @@ test "a hold expires on time though its holder has sent half a line" with fake_n
 test "a hold expires on time though its holder has stopped reading, and it's told after its replies"
     with fake_net {
   long_job = "job shift_a {"0".repeat(200_000)} {"0".repeat(200_000)}\n"
-  later = each("job reset - -\n", "release\n", "hold 5\n", "nonsense\n")
+  later = each("job reset - -\n", "job continue - -\n", "release\n", "hold 5\n", "nonsense\n")
   transcript = play(
     [
       client("ann", [
@@ -238,21 +238,25 @@ test "a client that leaves while it waits for a hold keeps nobody waiting" with 
   expect transcript.heard_around("bob", 1000)
 }
 
-data SmallJob { start: State, steps: [u8; 6] }
+data SmallJob { start: State, continues: Bool, steps: [u8; 6] }
 type Visit = alone(SmallJob) | holding(SmallJob, SmallJob?)
 data Plan { visits: List<Visit>, overstays: Bool } where visits.size <= 4
 type Plans = List<Plan> where 2 <= it.size <= 4
 
-fn SmallJob.line(self) -> Text { request_for(@start.name, @steps) }
+// A client's first job has to name its start.
+fn SmallJob.line(self, earlier: [Text]) -> Text {
+  has_run = earlier.any(line => line.starts_with("job "))
+  request_for(if @continues and has_run { "continue" } else { @start.name }, @steps)
+}
 
 fn Plan.lines(self) -> List<Text> {
   var lines = List<Text>()
   for visit in @visits {
     match visit {
-      :alone(job) => lines.push(job.line())
+      :alone(job) => lines.push(job.line(lines))
       :holding(first, second) => {
-        lines.append(["hold 3\n", first.line()])
-        if second is some(job) { lines.push(job.line()) }
+        lines.append(["hold 3\n", first.line(lines)])
+        if second is some(job) { lines.push(job.line(lines)) }
         lines.push("release\n")
       }
     }
@@ -273,6 +277,48 @@ test "any mix of jobs and holds gets the plain model's turns" (plans: Plans) wit
   }).heard
 
   for at, expected in take_turns(scripts, expired) { expect heard.get("{at}") == expected }
+}
+
+type Pieces = List<List<u8>> where 2 <= it.size <= 6
+
+// The bits that these replies captured, joined together.
+fn captured_in(replies: [Str]) -> Text {
+  fields =
+    replies.flat_map(reply => reply.words().filter_map(word => word.strip_prefix("captured=")))
+  fields.join("").replace("-", "")
+}
+
+test "pieces in a hold do what the uncut job does" (start: State, pieces: Pieces) with fake_net {
+  // The registers are filled first. Afterward, the chain and both registers are read back.
+  reading = each("store_a", "store_b")
+  setup: List<Text> = [write_a, write_b]
+  probes: List<Text> = [
+    "job {reading} - -\n",
+    "job shift_a 00000000 00000000\n",
+    "job shift_b 00000000 00000000\n",
+  ]
+
+  cut = List.filled_by(pieces.size, at => {
+    request_for(if at == 0 { start.name } else { "continue" }, pieces[at])
+  })
+
+  // Bob's job would wipe the device if it ran between two pieces.
+  clients = [
+    client("ann", [send(100, "hold 60\n{(setup + cut + probes).join("")}release\n")]),
+    client("bob", [send(400, "job reset - -\n")]),
+  ]
+  heard = play(clients, () => run_slowly(500ms)).heard.get("ann") else ""
+  replies = heard.lines()[1 + setup.size..]
+
+  var plain = Model {}
+  for job in setup { _ = plain.answer(job) }
+  uncut = plain.answer(request_for(start.name, pieces.flat_map(piece => piece)))
+  expect captured_in(replies[..cut.size]) == captured_in([uncut])
+  expect replies[1..cut.size].all(reply => reply.contains(" path=- "))
+
+  // Only the job numbers differ.
+  plain.jobs += cut.size - 1
+  for at, probe in probes { expect "{replies[cut.size + at]}\n" == plain.answer(probe) }
 }
 
 test "a connection that crashes gives up its hold, granted or not" with fake_net {
