@@ -107,3 +107,35 @@ pub fn Controller.run(edit self, job: Job) -> Report {
   @jobs_run += 1
   Report { number: @jobs_run, from, path, captured, end: @hardware.state }
 }
+
+// A job may be cut in two, if the second piece runs next and starts at the first one's `end`.
+// Either piece may then be cut again. Only the prover uses this.
+pub fn cutting_changes_nothing(before: Controller, job: Job, at: Size) -> Bool {
+  require at <= job.steps.size
+  claim result
+
+  var uncut = copy before, cut = copy before
+  whole = uncut.run(job)
+  first = cut.run(Job { start: job.start, steps: job.steps[..at] })
+  second = cut.run(Job { start: first.end, steps: job.steps[at..] })
+
+  spec inserted = whole.path.map(mode => Step { mode, input: false })
+  proof clock_in_two(after_all(before.hardware, inserted), job.steps, at)
+  prove first.path == whole.path
+  prove second.path.is_empty()
+  spec at_start = after_all(before.hardware, inserted)
+  prove first.captured == all_captured(at_start, job.steps[..at])
+  prove second.captured == all_captured(after_all(at_start, job.steps[..at]), job.steps[at..])
+  second.path.is_empty()
+    and first.captured + second.captured == whole.captured
+    and cut.hardware == uncut.hardware
+}
+
+proof fn clock_in_two(before: Hardware, steps: [Step], at: Int) {
+  require 0 <= at <= steps.size
+
+  spec midway = after_all(before, steps[..at])
+  claim after_all(before, steps) == after_all(midway, steps[at..])
+  claim all_captured(before, steps)
+    == all_captured(before, steps[..at]) + all_captured(midway, steps[at..])
+}

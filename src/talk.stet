@@ -13,12 +13,26 @@ pub const options: listener.Options = listener.Options {
   limits: tasks.Limits { cpu: :per_slice(10s), memory: (1 << 20) + 16 * max_line_size },
 }
 
+// Whether `end` is the one in the connection's latest report, or is none and there's no report yet.
+spec fn is_last_end(end: State?) -> Bool {
+  (end is none) == (job_queue.submit never returned :done(_))
+    and after job_queue.submit(_, _) returned :done(report) {
+      end == report.end or job_queue.submit returned :done(_)
+    }
+}
+
 pub fn handle_connection(edit connection: Connection) {
   // A request is queued only for the line that was just read, once, and never during a shutdown.
   claim before job_queue.submit(_, request) {
-    last next_line(_, _) returned some(line)
-      and protocol.parse_request(line) returns asked
-      and asked == request
+    last next_line(_, _) returned some(line) and any end: State? {
+      is_last_end(end) and protocol.parse_request(line, end) returns asked and asked == request
+    }
+  }
+
+  // A connection that has run no job never queues a `continue`.
+  claim before job_queue.submit(_, _) {
+    job_queue.submit returned :done(_)
+      or (last next_line(_, _) returned some(line) and line.word_list().get(1) != "continue")
   }
 
   claim before job_queue.submit(_, _) { job_queue.submit.calls.size + 1 == next_line.calls.size }
@@ -36,8 +50,11 @@ pub fn handle_connection(edit connection: Connection) {
         }
     } else {
       last next_line(_, _) returned read and match read {
-        some(line) => protocol.parse_request(line) fails refusal
-          and sent == protocol.refusal_line(refusal).bytes
+        some(line) => any end: State? {
+          is_last_end(end)
+            and protocol.parse_request(line, end) fails refusal
+            and sent == protocol.refusal_line(refusal).bytes
+        }
         none => sent == protocol.refusal_line(:hold_expired).bytes
       }
     }
@@ -67,6 +84,8 @@ fn answer_requests(edit connection: Connection) {
   var hold: Hold? = none
   var last_end: State? = none  // where this connection's last job ended
   loop {
+    invariant is_last_end(last_end)
+
     connection.mark_idle()  // A shutdown doesn't wait for a connection that is between jobs.
     line = next_line(edit connection, hold)
 
