@@ -123,9 +123,6 @@ pub fn cutting_changes_nothing(before: Controller, job: Job, at: Size) -> Bool {
   proof clock_in_two(after_all(before.hardware, inserted), job.steps, at)
   prove first.path == whole.path
   prove second.path.is_empty()
-  spec at_start = after_all(before.hardware, inserted)
-  prove first.captured == all_captured(at_start, job.steps[..at])
-  prove second.captured == all_captured(after_all(at_start, job.steps[..at]), job.steps[at..])
   second.path.is_empty()
     and first.captured + second.captured == whole.captured
     and cut.hardware == uncut.hardware
