@@ -19,6 +19,7 @@ A client sends one line for each request, and gets one line back for each, in th
 | `hold SECONDS` | `held state=STATE` |
 | `release` | `released jobs=COUNT` |
 
+START is a state's name, or the word [`continue`](#cutting-a-job-into-pieces).
 MODES and INPUTS have one bit for each step, first step first: the mode bit, and the bit that's
 offered to the scan chain. A job has up to 1,000,000 steps, and `-` stands for no bits. In the
 reply, `job` counts all clients' jobs from 1, `from` is where the controller was, `path` has the
@@ -52,8 +53,8 @@ from it while they're backed up, and drops the jobs that it hasn't queued yet if
 
 A request that's refused does nothing. The client gets `error CODE EXPLANATION`, and the connection is
 closed. The codes are `bad_request`, `unknown_state`, `bad_bits`, `length_mismatch`, `too_long`,
-`busy`, `already_held` (a `hold` from the holder), `not_held` (a `release` from anyone else) and
-`hold_expired`.
+`busy`, `already_held` (a `hold` from the holder), `not_held` (a `release` from anyone else),
+`hold_expired` and `nothing_to_continue`.
 
 ### Holds
 A `hold` waits in the queue as a job does, and `held` says where the controller is when its turn
@@ -67,6 +68,33 @@ A hold also ends in these ways. A job that the holder has already queued still r
   to ask, and is disconnected. None of its later jobs runs.
 - **Its connection ends.** A client that's silent for a minute is disconnected, even in a longer hold.
 - **The server gets SIGTERM.** The holder, and clients waiting for a hold, are closed with no message.
+
+### Cutting a job into pieces
+`job continue MODES INPUTS` starts in the state where this connection's last job ended, which is the
+`end` in that job's reply. You needn't wait for that reply, so a long job can be cut anywhere and its
+pieces sent ahead. In all else it's an ordinary job. A `hold` or a `release` doesn't change which job
+was the last, and a connection that hasn't run one is refused at once with `nothing_to_continue`.
+
+This scan shifts `10110001` through the chain and out again. It's cut in two after its tenth step:
+
+    exec 3<>/dev/tcp/127.0.0.1/9000
+    echo 'hold 10' >&3
+    echo 'job shift_a 0000000000 1011000100' >&3
+    echo 'job continue 000000 000000' >&3
+    echo 'release' >&3
+    head -n 4 <&3
+
+On a fresh server, it prints:
+
+    held state=reset
+    done job=1 from=reset path=0100 captured=0000000010 end=shift_a
+    done job=2 from=shift_a path=- captured=110001 end=shift_a
+    released jobs=2
+
+**Keep all the pieces in one hold.** Then nothing is inserted between them, and they do just what the
+uncut job would. Otherwise another client's job may run in between. Your piece still starts where your
+last one ended, and `path` has whatever was inserted to get back there. But that job or that path may
+have changed the device, even if you see `path=-`. Nobody came between if the job numbers are consecutive.
 
 ## The machine
 This table and the device behind it are the lab's own. The device has two 8-bit registers, A and B,
@@ -96,11 +124,14 @@ About the machine and one job, for the table in src/machine.stet:
 - That path never stays in a state, and never goes through `reset` on its way elsewhere.
 - Running a job clocks that path, then all of the job's steps in order, and nothing else.
 - A job's report has exactly the bits that its steps captured. The inserted path captures none.
+- If a job is cut in two, and the second piece runs next and starts at the first one's `end`, nothing
+  is inserted between them. They capture the same bits as the uncut job, and leave the controller and
+  the device as it would.
 
 About the lines, once one has been read:
 - A line that's accepted gives the start that it names, and pairs each mode bit with the input bit
-  at the same position. Every well-formed job of up to 1,000,000 steps is accepted, and no longer
-  one.
+  at the same position. Every well-formed job of up to 1,000,000 steps is accepted, unless it has
+  nothing to continue, and no longer one is.
 - A line is taken as `hold` or `release` just when it's a well-formed one, with the seconds it names.
 - A `done`, `held` or `released` reply is exactly one line, with each field in its place.
 
@@ -116,6 +147,8 @@ About the rules for whose turn it is, in src/turns.stet:
 About a connection:
 - A request is only queued for the line that was just read, and only once. None is queued after the
   connection has seen that the server is shutting down.
+- A `continue` is queued with the `end` in that connection's latest report as its start. If the
+  connection has had no report, it's never queued.
 - Before the next line is read, a reply is handed over for sending. It's what the queue returned for
   that line's request, or its refusal. A holder may be handed `hold_expired` in its place.
 - Every report that the queue returns is handed over, and no reply is still held back when that
@@ -137,7 +170,7 @@ carried out once and answered to the right client, or that a reply arrives. Thos
 - What a single clock does: that the table and the device are as described above. They're compared
   with a separate plain model.
 - Splitting a client's bytes into lines, that the largest job fits in one, and which code a malformed
-  line gets.
+  line or a `continue` with no earlier job gets.
 - That jobs run one at a time on one controller, and that each report goes to the client that sent
   the job. Simulated clients race, split their lines, hang up and stop reading, and a hundred real
   ones run against the built server.
@@ -145,6 +178,8 @@ carried out once and answered to the right client, or that a reply arrives. Thos
   one has sent far ahead.
 - That the running server keeps to the rules for holds. Generated mixes of jobs and holds are compared
   with a plain model, and twenty real clients race through 600 tests.
+- That pieces sent to the running server in a hold do what the uncut job does, while another client
+  waits. Generated cuts are compared with the plain model.
 - That a hold expires on time and its holder is told, even if it's still sending or has stopped
   reading. That it ends with its connection, even in a crash, and at SIGTERM. That nobody is
   disconnected for waiting.
