@@ -116,68 +116,67 @@ states each, one for `a` and one for `b`.
 | `run` | `run` | `idle` | Staying adds A to B, modulo 256 |
 
 ## What's proved
+The proofs cover the parts below, each by itself. That the running server joins them up correctly,
+and that a reply arrives, is [only tested](#whats-only-tested).
+
 About the machine and one job, for the table in src/machine.stet:
 - Five steps with the mode bit set reach `reset` from any state.
-- The path in a job's report leads from the controller's current state to the job's start, and no
+- The path in a job's reply leads from the controller's current state to the job's start, and no
   shorter path exists. One is always found. Of equally short paths, it's the one with mode 0 at the
   first difference.
-- That path never stays in a state, and never goes through `reset` on its way elsewhere.
+- That path never stays in a state, and never goes through `reset` on its way elsewhere. It can still
+  change the device, by going through a load or a store state.
 - Running a job clocks that path, then all of the job's steps in order, and nothing else.
-- A job's report has exactly the bits that its steps captured. The inserted path captures none.
+- A job's reply has exactly the bits that its steps captured. The inserted path captures none.
 - If a job is cut in two, and the second piece runs next and starts at the first one's `end`, nothing
   is inserted between them. They capture the same bits as the uncut job, and leave the controller and
   the device as it would.
 
 About the lines, once one has been read:
-- A line that's accepted gives the start that it names, and pairs each mode bit with the input bit
-  at the same position. Every well-formed job of up to 1,000,000 steps is accepted, unless it has
-  nothing to continue, and no longer one is.
+- An accepted job has the start that its line names, and each mode bit is paired with the input bit
+  at the same position.
+- Every well-formed job of up to 1,000,000 steps is accepted, except a `continue` with no earlier
+  job. A job with more steps never is.
 - A line is taken as `hold` or `release` just when it's a well-formed one, with the seconds it names.
 - A `done`, `held` or `released` reply is exactly one line, with each field in its place.
 
 About the rules for whose turn it is, in src/turns.stet:
-- Jobs and holds join the back of the line, and the turn always goes to the oldest. One only leaves
-  without a turn if it's a hold that its client gave up.
+- Jobs and holds join the back of the queue, and the turn always goes to the oldest. These rules drop
+  nothing from it, except a hold that its client gave up.
 - Nobody gets a turn during a hold, and nobody is passed over otherwise.
-- The only jobs that pass the line are the holder's. One is run just when its hold is still on, so
-  that nobody has had a turn since, and it was queued within the time that was asked for.
-- A hold is ended by its own release, which has the count of its jobs, by its time being up, or by a
-  shutdown, and by nothing else. Only the current hold can expire, and none is granted in a shutdown.
+- Only the holder's jobs skip the queue. They do so just while its hold is on, and only if they were
+  queued within the time that it asked for.
+- A hold only ends when its holder gives it up, when its time is up, or at a shutdown. `released` has
+  the count of its jobs, and no hold is granted in a shutdown.
 
 About a connection:
-- A request is only queued for the line that was just read, and only once. None is queued after the
+- Only a line that a client sent can queue a job. It's queued once, unchanged, and never after the
   connection has seen that the server is shutting down.
-- A `continue` is queued with the `end` in that connection's latest report as its start. If the
-  connection has had no report, it's never queued.
-- Before the next line is read, a reply is handed over for sending. It's what the queue returned for
-  that line's request, or its refusal. A holder may be handed `hold_expired` in its place.
-- Every report that the queue returns is handed over, and no reply is still held back when that
-  client's next request is queued.
-- A job that's submitted with a hold never joins the line. `already_held` and `not_held` are given
-  just when they should be, and without waiting in the queue.
-- While it's being served, only whole lines are read from it, and only those replies are written.
-
-About the two ends of the queue:
-- Only connections queue jobs, and each goes into the queue once, unchanged.
-- Only the queue's task runs jobs. Each one that it's handed is run once, unchanged, and answered
-  with that run's report.
-
-The proofs stop at the sockets, at a library's mailbox and at `job_queue.serve`, which applies the
-rules for turns. They don't say that requests reach those rules in order, that each decision is
-carried out once and answered to the right client, or that a reply arrives. Those are tested.
+- A `continue` starts at the `end` of that connection's last job. If there was none, it's never queued.
+- Each line's reply or refusal is passed to the socket before the next line is read. A holder may be
+  given `hold_expired` instead, but never in place of a `done` that came back from the queue.
+- A reply is never held back while that client's next request waits for its turn.
+- While a connection is marked as holding, its jobs never go to the back of the queue, and another
+  `hold` gets `already_held`. Otherwise a `release` gets `not_held`. Neither code waits for a turn,
+  or is given in any other case.
+- Only whole lines are read, and only those replies are written, apart from a last `busy` or
+  `too_long`.
 
 ## What's only tested
 - What a single clock does: that the table and the device are as described above. They're compared
   with a separate plain model.
 - Splitting a client's bytes into lines, that the largest job fits in one, and which code a malformed
   line or a `continue` with no earlier job gets.
-- That jobs run one at a time on one controller, and that each report goes to the client that sent
-  the job. Simulated clients race, split their lines, hang up and stop reading, and a hundred real
-  ones run against the built server.
+- That each job runs exactly once, that all run one at a time on one controller, and that each reply
+  reaches the client that sent the job. Simulated clients race, split their lines, hang up and stop
+  reading, and a hundred real ones run against the built server. There's one known
+  [bug](REVIEWS.md): a client that sends a line some seconds after a refusal or an expired hold can
+  lose replies that it hasn't read yet.
 - That jobs which wait together run in the order they were queued, and that clients take turns when
   one has sent far ahead.
-- That the running server keeps to the rules for holds. Generated mixes of jobs and holds are compared
-  with a plain model, and twenty real clients race through 600 tests.
+- That the running server keeps to the rules for holds, that a connection stays marked as holding
+  from one line to the next, and that `held` has the controller's state. Generated mixes of jobs and
+  holds are compared with a plain model, and twenty real clients race through 600 tests.
 - That pieces sent to the running server in a hold do what the uncut job does, while another client
   waits. Generated cuts are compared with the plain model.
 - That a hold expires on time and its holder is told, even if it's still sending or has stopped
