@@ -27,6 +27,15 @@ pub fn stop(server: exec.Child) {
   }
 }
 
+// Stops the server, and returns how long that took.
+pub fn time_to_stop(server: exec.Child) -> Duration {
+  began = Clock.monotonic()
+  stop(server)
+  Clock.monotonic() - began
+}
+
+pub fn connect() -> net.Conn { net.connect("127.0.0.1", port()) }
+
 pub const empty_job = "job reset - -\n"
 
 // Sends one request, and returns its reply.
@@ -44,7 +53,7 @@ pub fn ask(connection: net.Conn, line: Str) -> Text {
 pub fn fill_server() -> List<net.Conn> {
   var served = List<net.Conn>()
   loop {
-    connection = net.connect("127.0.0.1", port())
+    connection = connect()
     reply = ask(connection, empty_job)
     if reply.starts_with("error busy ") { return served }
     if not reply.starts_with("done job={served.size + 1} ") { panic("unexpected reply: {reply}") }

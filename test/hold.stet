@@ -1,11 +1,9 @@
 // Tries holds on the built server, with racing tests and with a holder that sends the largest jobs.
 import net
 import tasks
-import ./harness { ask }
+import ./harness { ask, connect }
 
 const max_steps = 1_000_000
-
-fn connect() -> net.Conn { net.connect("127.0.0.1", harness.port()) }
 
 fn expect_reply(connection: net.Conn, line: Str, part: Str) {
   reply = ask(connection, "{line}\n")

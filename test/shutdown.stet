@@ -33,9 +33,7 @@ fn main() {
     () => tasks.map_index(clients, client => flood(client)),
     () => {
       _ = tasks.sleep(1s)
-      began = Clock.monotonic()
-      harness.stop(server)
-      Clock.monotonic() - began
+      harness.time_to_stop(server)
     },
   )
 
