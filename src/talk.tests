@@ -18,8 +18,9 @@ fn play(
   clients: [Client],
   controller: concurrent fn(),
   max_connections: Int? = none,
+  time: Duration = 95s,
 ) -> Transcript {
-  peers.play(clients, 95s, () => {
+  peers.play(clients, time, () => {
     _ = listener.serve(
       "127.0.0.1",
       8090,
@@ -550,4 +551,96 @@ test "a shutdown answers every job that ran, whatever the load" (loads: Loads, s
 
   expect answered == jobs_run()
   expect transcript.all_closed_by(sigterm.at_ms + 4000)
+}
+
+const no_sigterm = FakeSignal { at_ms: 1h.ms() }  // By default it would come after 100 s.
+
+// A simulated client's system takes 32 KB that it hasn't read, and the server's holds 32 KB more.
+// So a scan's size decides where the end of its reply waits.
+fn scan(steps: Size) -> Text { request_for("shift_a", List.filled(steps, u8(0))) }
+
+fn stop_reading() -> Step { Step { action: :limit_reads(0, 1) } }
+
+fn resume_reading(after_ms: Int) -> Step { Step { after_ms, action: :limit_reads(1_000_000, 1) } }
+
+// Whether the client heard just this, and then an ordinary close.
+fn Transcript.ends_with_close(self, name: Str, expected: Str) -> Bool {
+  @heard.get(name) == expected and @endings.get(name)?.kind == :ended
+}
+
+// Why the server ends a connection: what the client sends before and after its jobs, and its error.
+table Cause  | opening: Str | closing: Str     | error: Refusal {
+  misspelled | ""           | "job idel - -\n" | :unknown_state
+  long_line  | ""           | "x"              | :too_long
+  held_twice | "hold 600\n" | "hold 5\n"       | :already_held
+  overstayed | "hold 1\n"   | ""               | :hold_expired
+}
+
+fn Cause.lines_around(self, jobs: Str) -> Text {
+  @opening + jobs + @closing.repeat(if self is :long_line { 2_000_100 } else { 1 })
+}
+
+fn Cause.replies_around(self, reports: Str) -> Text {
+  "{if @opening.is_empty() { "" } else { held }}{reports}{protocol.refusal_line(@error)}"
+}
+
+const late_texts: List<Text> = ["job reset - -\n", "release\n", "hold 5\n", "\n", "job re"]
+
+// Both keep to the one-minute limits.
+type Reader = pauses(Digit) | steady
+type Sizes = List<Digit> where 1 <= it.size <= 3
+type LateSends = List<(Digit, Digit)> where 1 <= it.size <= 4
+
+test "nothing that a client sends after its connection is ended is carried out, or costs a reply" (
+  cause: Cause,
+  sizes: Sizes,
+  reader: Reader,
+  late: LateSends,
+) with fake_net, Signal = no_sigterm {
+  jobs = sizes.map(size => scan(8 + 8000 * Int(size)))
+  reading: List<Step> = match reader {
+    :pauses(pause) => [stop_reading(), resume_reading(6000 * Int(pause))]
+    :steady => [Step { action: :limit_reads(1000, 1000) }]
+  }
+
+  sending = late.map(((gap, text)) => {
+    send(1500 + 6000 * Int(gap), late_texts[Int(text) % late_texts.size])
+  })
+
+  transcript = play(
+    [
+      client("ann", reading),
+      Client { name: "ann", steps: [send(100, cause.lines_around(jobs.join("")))] + sending },
+    ],
+    job_queue.drive_controller,
+    time: 7m,
+  )
+
+  // A hold may expire before all of its jobs have run.
+  ran = jobs_run()
+  expect ran == jobs.size or (cause is :overstayed and 1 <= ran < jobs.size)
+  reports = replies_to(jobs[..ran].map(job => ("ann", job[..]))).get("ann") else ""
+  expect transcript.ends_with_close("ann", cause.replies_around(reports))
+}
+
+test "nothing that a client sends in a shutdown is carried out, or costs a reply"
+    with fake_net, Signal = FakeSignal { at_ms: 5000 } {
+  job = scan(each(40_000, 60_000))
+  cause: Cause? = each(none, :misspelled, :long_line, :overstayed)
+  late_ms = 5000 + each(100, 2500, 3200)
+  transcript = play(
+    [
+      client("ann", [
+        stop_reading(),
+        send(0, cause?.lines_around(job) else job),
+        send(late_ms, "job idle - -\n"),
+        resume_reading(20),
+      ]),
+    ],
+    job_queue.drive_controller,
+  )
+
+  report = replies_to([("ann", job)]).get("ann") else ""
+  expect transcript.ends_with_close("ann", cause?.replies_around(report) else report)
+  expect jobs_run() == 1 and transcript.all_closed_by(5000 + 4000)
 }
