@@ -22,6 +22,8 @@
 9. If I cut a job into pieces inside a hold, and send each after the first with `continue`, the pieces
    capture the same bits as the uncut job, and leave the controller and the device as it would.
 10. A `continue` from a connection that has run no job clocks nothing and takes no job number.
+11. Nothing that I send later costs me the reply to a job that ran, if I read within the time limits.
+12. Nothing that I send after a refused line, or once my hold has expired, is carried out.
 
 ## Other rules
 - The state table and the device in README.md are the lab's own.

@@ -3,6 +3,7 @@ import concurrency_check { Timing }
 import fake_net
 import system { FakeEnv }
 import test_peers { Client, Step }
+import unix { FakeProcess }
 import server/scenarios { checkpoint, close, send_sigterm, wait, write_bytes }
 import ./model { Model }
 import ./peers { client, expired }
@@ -427,9 +428,8 @@ test "tests that race each other inside holds all read back their own sum" with 
 // Runs the server beside scripted clients, and returns all that each one received.
 fn play(clients: [Client], time: Duration = 10s) -> Map<Text, Text> {
   peers.play(clients, time, () => {
-    with Env = FakeEnv { arguments: ["--listen", "127.0.0.1:8090"], trusts_arguments: true } {
-      _ = main()
-    }
+    env = FakeEnv { arguments: ["--listen", "127.0.0.1:8090"], trusts_arguments: true }
+    with Env = take env, Process = FakeProcess {} { _ = main() }
   }).heard
 }
 
@@ -519,4 +519,15 @@ test "a client that reads nothing for a minute is disconnected, and its next job
   (ann, bob) = pause_reading(62s)
   expect not ann.contains("\n")
   expect bob.starts_with("done job=2 from=shift_a ")
+}
+
+test "a shutdown doesn't wait for a refused client that has read everything" with scenarios {
+  with_server(() => {
+    expect_refusal("ann", "job idel - -\n", "unknown_state")
+    since = checkpoint()
+    send_sigterm()
+    expect since.exit_codes() == [0]
+    elapsed_ms = checkpoint().at - since.at
+    expect elapsed_ms < 1000
+  })
 }

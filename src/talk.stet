@@ -2,15 +2,19 @@
 import net
 import tasks
 import server/listener { Connection }
+import ./closing
 import ./job_queue { Hold }
 import ./machine { State }
 import ./protocol { Refusal, max_line_size }
 
-pub const options: listener.Options = listener.Options {
-  shutdown_timeout: job_queue.time_for_last_jobs + 3s,  // The rest is for their replies.
-  files_per_connection: 0,
-  memory_per_connection: 5 * max_line_size,  // The largest job was measured at about 10 MB.
-  limits: tasks.Limits { cpu: :per_slice(10s), memory: (1 << 20) + 16 * max_line_size },
+pub fn options() -> listener.Options {
+  listener.Options {
+    shutdown_timeout: closing.shutdown_timeout,
+    close_wait: closing.close_wait(),
+    files_per_connection: 0,
+    memory_per_connection: 5 * max_line_size,  // The largest job was measured at about 10 MB.
+    limits: tasks.Limits { cpu: :per_slice(10s), memory: (1 << 20) + 16 * max_line_size },
+  }
 }
 
 // Whether `end` is the one in the connection's latest report, or is none and there's no report yet.

@@ -4,6 +4,7 @@
 import fake_net
 import sim
 import test_peers { Client, Step, send }
+import unix { FakeProcess }
 import server/fakes { FakeSignal }
 import server/mailbox
 import ./controller { Controller }
@@ -12,7 +13,7 @@ import ./machine { State }
 import ./model { Model, request_for, take_turns }
 import ./peers { Transcript, client, expired }
 
-with Jobs = mailbox.new()
+with Jobs = mailbox.new(), Process = FakeProcess {}
 
 fn play(
   clients: [Client],
@@ -24,7 +25,7 @@ fn play(
     _ = listener.serve(
       "127.0.0.1",
       8090,
-      listener.Options { ..options, max_connections },
+      listener.Options { ..options(), max_connections },
       _ => {},
       connection => handle_connection(edit connection),
       send_goodbye,
@@ -338,7 +339,7 @@ test "a connection that crashes gives up its hold, granted or not" with fake_net
     _ = listener.serve(
       "127.0.0.1",
       8090,
-      options,
+      options(),
       _ => {},
       connection => {
         is_ann = Clock.monotonic() - began < 300ms
@@ -643,4 +644,54 @@ test "nothing that a client sends in a shutdown is carried out, or costs a reply
   report = replies_to([("ann", job)]).get("ann") else ""
   expect transcript.ends_with_close("ann", cause?.replies_around(report) else report)
   expect jobs_run() == 1 and transcript.all_closed_by(5000 + 4000)
+}
+
+test "an expired holder may wait for just under a minute, send lines and then read" with fake_net {
+  job = scan(each(8, 40_000, 200_000))
+  transcript = play(
+    [
+      client("ann", [
+        stop_reading(),
+        send(0, "hold 1\n" + job),
+        send(each(4000, 50_000, 59_000), "release\n"),
+        send(500, "job reset - -\n"),
+        resume_reading(20),
+      ]),
+    ],
+    job_queue.drive_controller,
+  )
+
+  report = replies_to([("ann", job)]).get("ann") else ""
+  expect transcript.ends_with_close("ann", held + report + expired)
+}
+
+// Connects at this time, and sends one line.
+fn newcomer(name: Str, at_ms: Int, line: Str) -> Client {
+  Client { name, steps: [Step { after_ms: at_ms, action: :dial(8090) }, send(0, line)] }
+}
+
+// A client that sends a line this often, and this many times.
+fn chatter(every_ms: Int, times: Size) -> List<Step> {
+  List.filled(times, send(every_ms, "job reset - -\n"))
+}
+
+test "an ended client that reads is closed at once, and then keeps no newcomer out" with fake_net {
+  cause = each(Cause.all)
+  job = scan(each(8, 60_000))
+  afterward = each([], chatter(500, 10))
+  transcript = play(
+    [
+      client("ann", [send(0, cause.lines_around(job)), send(1500, "\n")] + afterward),
+      newcomer("bob", 2000, add_up),
+    ],
+    job_queue.drive_controller,
+    max_connections: 1,
+  )
+
+  replies = replies_to([("ann", job), ("bob", add_up)])
+  expect transcript.ends_with_close("ann", cause.replies_around(replies.get("ann") else ""))
+  expect transcript.endings.get("ann") is some(end)
+    and transcript.heard_at_ms.get("ann") is some(heard_at)
+    and end.at_ms - heard_at <= 100
+  expect transcript.heard.get("bob") == replies.get("bob") and transcript.heard_around("bob", 2000)
 }

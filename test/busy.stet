@@ -19,5 +19,14 @@ fn main() {
     }
   }
 
+  // Nor do refused clients that stay connected use up the files that newcomers need.
+  for connection in served { _ = harness.ask(connection, "nonsense\n") }
+  began = Clock.monotonic()
+  newcomers = harness.fill_server(first_job: 2 * served.size + 1)
+  waited = Clock.monotonic() - began
+  if newcomers.size < served.size or waited > 10s {
+    panic("{newcomers.size} newcomers got in, in {waited}")
+  }
+
   harness.stop(server)
 }

@@ -50,13 +50,16 @@ pub fn ask(connection: net.Conn, line: Str) -> Text {
 }
 
 // Connects clients that each run one job, until one is told `busy`. Returns the others.
-pub fn fill_server() -> List<net.Conn> {
+pub fn fill_server(first_job: Int = 1) -> List<net.Conn> {
   var served = List<net.Conn>()
   loop {
     connection = connect()
     reply = ask(connection, empty_job)
     if reply.starts_with("error busy ") { return served }
-    if not reply.starts_with("done job={served.size + 1} ") { panic("unexpected reply: {reply}") }
+    if not reply.starts_with("done job={first_job + served.size} ") {
+      panic("unexpected reply: {reply}")
+    }
+
     served.push(connection)
   }
 }
