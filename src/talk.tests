@@ -695,3 +695,93 @@ test "an ended client that reads is closed at once, and then keeps no newcomer o
     and end.at_ms - heard_at <= 100
   expect transcript.heard.get("bob") == replies.get("bob") and transcript.heard_around("bob", 2000)
 }
+
+test "an ended client that's still reading may be silent for over a minute"
+    with fake_net, Signal = no_sigterm {
+  cause = each(Cause.all)
+  job = scan(60_000)
+  transcript = play(
+    [
+      client("ann", [
+        Step { action: :limit_reads(100, 1000) },
+        send(0, cause.lines_around(job)),
+        send(each(70_000, 260_000), "job reset - -\n"),
+        resume_reading(20),
+      ]),
+    ],
+    job_queue.drive_controller,
+    time: 5m,
+  )
+
+  report = replies_to([("ann", job)]).get("ann") else ""
+  expect transcript.ends_with_close("ann", cause.replies_around(report))
+}
+
+test "an ended client that has stopped reading has its place for a minute, whatever it sends"
+    with fake_net {
+  job = scan(60_000)
+  transcript = play(
+    [
+      client(
+        "ann",
+        [stop_reading(), send(0, each(Cause.all).lines_around(job))] + each([], chatter(5000, 11)),
+      ),
+      newcomer("bob", 59_000, add_up),
+      newcomer("cat", 62_000, add_up),
+    ],
+    job_queue.drive_controller,
+    max_connections: 1,
+  )
+
+  expect transcript.heard.get("bob") == busy
+  expect transcript.heard.get("cat") == replies_to([("ann", job), ("cat", add_up)]).get("cat")
+}
+
+test "an ended client is told why, even if its replies have just filled the buffers" with fake_net {
+  job = scan(65_470)
+  cause = each(Cause.misspelled, :long_line)
+  ending: List<Step> = each([], [Step { action: :shutdown }])
+  transcript = play(
+    [
+      client(
+        "ann",
+        [stop_reading(), send(0, cause.lines_around(job))] + ending + [resume_reading(30_000)],
+      ),
+    ],
+    job_queue.drive_controller,
+  )
+
+  report = replies_to([("ann", job)]).get("ann") else ""
+  expect transcript.ends_with_close("ann", cause.replies_around(report))
+}
+
+test "a client that's ended for its silence while it reads loses no reply to a late line"
+    with fake_net, Signal = no_sigterm {
+  // The listener allows a client that's still reading 150 s beyond its minute, and no more.
+  job = scan(60_000)
+  transcript = play(
+    [
+      client("ann", [
+        Step { action: :limit_reads(50, 1000) },
+        send(0, job + each("", "job re")),
+        send(each(220_000, 400_000), "set - -\n"),
+        resume_reading(20),
+      ]),
+    ],
+    job_queue.drive_controller,
+    time: 8m,
+  )
+
+  expect transcript.ends_with_close("ann", replies_to([("ann", job)]).get("ann") else "")
+}
+
+test "a client that neither sends nor reads loses its place after a minute" with fake_net {
+  job = scan(each(8, 60_000, 200_000))
+  transcript = play(
+    [client("ann", [stop_reading(), send(0, job)]), newcomer("bob", 62_000, add_up)],
+    job_queue.drive_controller,
+    max_connections: 1,
+  )
+
+  expect transcript.heard.get("bob") == replies_to([("ann", job), ("bob", add_up)]).get("bob")
+}

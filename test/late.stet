@@ -1,5 +1,6 @@
 // Sends the built server a line some seconds after it has decided to end the connection, while the
 // replies are still in its system's buffer.
+import exec
 import net
 import tasks
 import ./harness { ask, connect }
@@ -109,6 +110,29 @@ fn send_job_after_sigterm() {
   if time_to_stop > 4s { panic("the server took {time_to_stop} to stop") }
 }
 
+// Far more refused clients than a small server has places for leave their replies unread.
+fn send_jobs_in_crowd() {
+  server = harness.start(variables: [exec.EnvVar { name: "STET_MEMORY", value: "64M" }])
+  received = tasks.map_index(50, client => {
+    _ = tasks.sleep(100ms * client)
+    connection = connect()
+    connection.add("{scan(200_000)}job idel - -\n".bytes)
+    _ = tasks.sleep(6s - 100ms * client)
+
+    // One that was turned away may have been reset by now.
+    _ = Net.write(connection, "job idle - -\n".bytes)
+    read_all(connection)
+  })
+
+  served = received.filter(text => not text.starts_with("error busy "))
+  if not served.all(text => text.ends_with("{"1".repeat(199_992)} end=shift_a\n{unknown_state}")) {
+    panic("a reply was cut off")
+  }
+
+  expect_next_job(served.size + 1)
+  harness.stop(server)
+}
+
 fn on_fresh_server<E>(trial: fn() fails E) {
   server = harness.start()
   trial()
@@ -121,4 +145,5 @@ fn main() {
   on_fresh_server(send_job_after_refusal)
   on_fresh_server(end_long_line_late)
   send_job_after_sigterm()
+  send_jobs_in_crowd()
 }
