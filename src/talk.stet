@@ -2,7 +2,7 @@
 import net
 import tasks
 import server/listener { Connection }
-import ./closing
+import ./closing { Delivery }
 import ./job_queue { Hold }
 import ./machine { State }
 import ./protocol { Refusal, max_line_size }
@@ -52,6 +52,8 @@ pub fn handle_connection(edit connection: Connection) {
         or any job_queue.submit(_, _) failed Refusal(refusal) {
           sent == protocol.refusal_line(refusal).bytes
         }
+    } else if next_line failed listener.EndReason(:too_long) {
+      sent == protocol.refusal_line(:too_long).bytes
     } else {
       last next_line(_, _) returned read and match read {
         some(line) => any end: State? {
@@ -67,8 +69,17 @@ pub fn handle_connection(edit connection: Connection) {
   // A reply is never dropped, even if no other line is read.
   claim after job_queue.submit(_, _) returned _ { Connection.send called }
 
+  // Input is only discarded once the last request has been read.
+  claim before next_line(_, _) { Delivery.finish never called }
+
   // Nothing else reads or writes the connection, so no line is skipped and no reply is made up.
-  claim never uses network except [next_line, Connection.send, Connection.flush]
+  claim never uses network except [
+    next_line,
+    Connection.send,
+    Connection.flush,
+    Delivery.watch,
+    Delivery.finish,
+  ]
   claim never uses Connection.skip
 
   // No reply is held back while the connection waits in the queue, which may be long.
@@ -76,12 +87,32 @@ pub fn handle_connection(edit connection: Connection) {
     after Connection.send(_, _) returned _ { Connection.flush returned _ }
   }
 
-  // A refusal closes the connection. The client may be speaking some other protocol, or its next
-  // jobs may rely on the one that didn't run. Any hold is over by then, so that nobody waits for
-  // this client to read.
-  answer_requests(edit connection) catch Refusal(refusal) {
-    connection.send(protocol.refusal_line(refusal))
+  // Any hold is over once `answer_requests` has failed, so nobody waits for this client to read.
+  var delivery = Delivery.new(connection.socket)
+  tasks.cancel_when_with(
+    edit delivery,
+    () => answer_requests(edit connection),
+    watched => watched.watch(),
+  ) catch failure {
+    match failure {
+      Refusal(refusal) => refuse(edit connection, refusal)
+      listener.EndReason(:idle) => delivery.finish()
+      listener.EndReason(reason) => fail reason
+    }
   }
+}
+
+// A refusal closes the connection. The client may be speaking some other protocol, or its next jobs
+// may rely on the one that didn't run.
+fn refuse(edit connection: Connection, refusal: Refusal) {
+  line = protocol.refusal_line(refusal)
+  connection.send(line)
+  connection.flush()
+  connection.mark_idle()  // A shutdown would otherwise reset the connection.
+
+  // The error itself was only just sent. Waiting for it too would delay every client's close.
+  var delivery = Delivery.new(connection.socket)
+  delivery.finish(spare_bytes: line.size)
 }
 
 fn answer_requests(edit connection: Connection) {
@@ -91,7 +122,7 @@ fn answer_requests(edit connection: Connection) {
     invariant is_last_end(last_end)
 
     connection.mark_idle()  // A shutdown doesn't wait for a connection that is between jobs.
-    line = next_line(edit connection, hold)
+    line = next_line(edit connection, hold) catch :too_long { fail Refusal.too_long }
 
     // The time for shutting down is kept for the jobs that are already queued, and their replies.
     // A client that sends back to back is never between jobs, so the listener wouldn't stop it.
@@ -138,7 +169,6 @@ fn next_line(edit connection: Connection, hold: Hold?) -> List<u8>? {
 pub fn send_goodbye(socket: net.Conn, reason: listener.EndReason) {
   match reason {
     :full => _ = Net.write(socket, protocol.refusal_line(:busy))
-    :too_long => _ = Net.write(socket, protocol.refusal_line(:too_long))
-    :draining | :idle | :stopped(_) | :closed | :aborted => {}
+    :too_long | :draining | :idle | :stopped(_) | :closed | :aborted => {}
   }
 }
