@@ -12,7 +12,7 @@ import ./job_queue
 // How long a client may be silent, or leave a reply unread. The listener's own limits are the same.
 const patience = 1m
 
-pub const shutdown_timeout = job_queue.time_for_last_jobs + 3s  // The rest is for their replies.
+pub const time_to_stop = job_queue.time_for_last_jobs + 3s  // The rest is for their replies.
 
 // How much of what was sent on a socket hasn't reached the client's system, and when that last
 // changed. The system doesn't announce a delivery, so it has to be asked now and then.
@@ -65,5 +65,5 @@ pub fn close_wait() -> Duration {
   // Closing sockets have no places, and the listener keeps up to 32 more than it has places for.
   // With few open files they could use up the rest, and a newcomer would wait for one to close.
   has_few_files = Process.resource_limit(:files) is :ok(files, _) and files < 128
-  if has_few_files { shutdown_timeout } else { patience }
+  if has_few_files { time_to_stop } else { patience }
 }

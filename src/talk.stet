@@ -9,7 +9,9 @@ import ./protocol { Refusal, max_line_size }
 
 pub fn options() -> listener.Options {
   listener.Options {
-    shutdown_timeout: closing.shutdown_timeout,
+    // The listener closes every connection 0.6 s before this, to leave time for last messages. We
+    // have none to send, and a full server was measured to exit within 0.3 s.
+    shutdown_timeout: closing.time_to_stop + 300ms,
     close_wait: closing.close_wait(),
     files_per_connection: 0,
     memory_per_connection: 5 * max_line_size,  // The largest job was measured at about 10 MB.

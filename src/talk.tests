@@ -628,7 +628,7 @@ test "nothing that a client sends in a shutdown is carried out, or costs a reply
     with fake_net, Signal = FakeSignal { at_ms: 5000 } {
   job = scan(each(40_000, 60_000))
   cause: Cause? = each(none, :misspelled, :long_line, :overstayed)
-  late_ms = 5000 + each(100, 2500, 3200)
+  late_ms = 5000 + each(100, 2500, 3200, 3600)
   transcript = play(
     [
       client("ann", [

@@ -37,7 +37,7 @@ fn main() {
     },
   )
 
-  // A server that these clients kept busy would only stop when its time ran out, after 3.4 s.
+  // A server that these clients kept busy would only stop when its time ran out, after 3.7 s.
   if time_to_stop > 3s { panic("the server took {time_to_stop} to stop") }
 
   var numbers = List<Int>()
