@@ -24,6 +24,7 @@
 10. A `continue` from a connection that has run no job clocks nothing and takes no job number.
 11. Nothing that I send later costs me the reply to a job that ran, if I read within the time limits.
 12. Nothing that I send after a refused line, or once my hold has expired, is carried out.
+13. If I hang up, none of my lines is carried out unless all of my earlier ones were.
 
 ## Other rules
 - The state table and the device in README.md are the lab's own.

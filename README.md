@@ -49,7 +49,12 @@ On a fresh server, it prints:
 Outside a hold, another client's job may run between two of yours and change the device.
 
 A client may send requests ahead, but it has to read its replies as it goes. The server reads no more
-from it while they're backed up, and drops the jobs that it hasn't queued yet if the client hangs up.
+from it while they're backed up.
+
+**Hanging up calls nothing off.** Any whole line that you sent may still be carried out. Those that
+are carried out are your earliest, in order, and each job runs whole. So a program that may want to
+call a test off should wait for `held` before it sends its jobs. If you only close your sending
+side, every line is carried out and answered.
 
 A request that's refused does nothing. The client gets `error CODE EXPLANATION`, and the connection is
 closed. The codes are `bad_request`, `unknown_state`, `bad_bits`, `length_mismatch`, `too_long`,

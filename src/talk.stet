@@ -41,7 +41,10 @@ pub fn handle_connection(edit connection: Connection) {
       or (last next_line(_, _) returned some(line) and line.word_list().get(1) != "continue")
   }
 
+  // A line is only queued if every earlier one was carried out, however the client has left.
   claim before job_queue.submit(_, _) { job_queue.submit.calls.size + 1 == next_line.calls.size }
+
+  claim before job_queue.submit(_, _) { job_queue.submit never failed _ }
 
   claim before job_queue.submit(_, _) { last listener.is_draining() returned false }
 

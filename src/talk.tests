@@ -785,3 +785,72 @@ test "a client that neither sends nor reads loses its place after a minute" with
 
   expect transcript.heard.get("bob") == replies_to([("ann", job), ("bob", add_up)]).get("bob")
 }
+
+const store_five = "job shift_a 0000000011 1010000000\n"
+const five_stored = "done job=1 from=reset path=0100 captured=00000000 end=store_a\n"
+
+test "a client that only asks for a hold calls its test off by hanging up" with fake_net {
+  read_back = "job shift_a 00000000 00000000\n"
+  transcript = play(
+    [
+      client("ann", [
+        send(100, "hold 10\n" + store_five),
+        send(2000, "release\n"),
+        send(200, read_back),
+      ]),
+      client("bob", [send(500, "hold 5\n"), Step { action: :close }]),
+    ],
+    job_queue.drive_controller,
+  )
+
+  expect transcript.heard.get("ann")
+    == held
+      + five_stored
+      + "released jobs=1\n"
+      + "done job=2 from=store_a path=0100 captured=10100000 end=shift_a\n"
+  expect transcript.heard_around("ann", 2300)
+}
+
+test "a client that closes its sending side while its hold waits has its whole test run"
+    with fake_net {
+  transcript = play(
+    [
+      client("ann", [send(100, "hold 10\n" + store_five), send(2000, "release\n")]),
+      client("bob", [
+        send(500, "hold 5\njob reset - -\njob run - -\nrelease\n"),
+        Step { action: :shutdown },
+      ]),
+    ],
+    job_queue.drive_controller,
+  )
+
+  expected = "held state=store_a\n"
+    + "done job=2 from=store_a path=11 captured=- end=reset\n"
+    + "done job=3 from=reset path=01110 captured=- end=run\n"
+    + "released jobs=2\n"
+  expect transcript.ends_with_close("bob", expected)
+}
+
+test "whenever a client hangs up, the jobs that run are its earliest, whole and in order" (
+  plan: Plan,
+  unsent_bytes: Digit,
+  leaves_after: Digit,
+  resets: Bool,
+) with fake_net {
+  lines = plan.lines()
+  script = lines.join("")
+  sent = script.first_bytes(max(script.size - 3 * Int(unsent_bytes), 0))
+  leave = Step { after_ms: 400 * Int(leaves_after), action: if resets { :reset } else { :close } }
+  _ = play([client("bob", [send(100, sent), leave])], () => {
+    if tasks.sleep(1s) is :woke { run_slowly(500ms) }
+  })
+
+  ran = Jobs.reply.calls.filter_map(call => {
+    if call.args.reply is :done(report) { protocol.report_line(report) } else { none }
+  })
+
+  // This is what would have run if Bob had stayed. Half a line never does.
+  replies = take_turns([lines[..sent.count("\n")]], expired)[0]
+  all_jobs = replies.lines().filter(line => line.starts_with("done ")).map(line => "{line}\n")
+  expect all_jobs.join("").starts_with(ran.join(""))
+}
