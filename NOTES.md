@@ -1,11 +1,11 @@
 # Notes
 
 ## Open questions
-- **What should `continue` do when another client has moved the controller?** The ticket says that
-  the controller is already where my last job ended, so the reply has `path=-`. But unless both jobs
-  are in one hold, somebody else's may run between them and end elsewhere. Inserting nothing would
-  then break rule 1, so the shortest path back is inserted and reported, as for a named START. That
-  restores the state, but not the device. The alternative is to refuse such a job.
+- **Is it enough that a client's system has its replies, if the client hasn't read them yet?** The
+  server can't tell that client from one that has read everything, which mustn't delay a shutdown or
+  keep a newcomer out. So it may close the socket, and a later line then gets a reset. On Linux the
+  client can still read its replies and the close, but its next send fails. Other systems may discard
+  the replies. The alternative is to make shutdowns and newcomers wait for such clients.
 
 ## Rules that must always hold
 1. My job starts in the state that I declared, whatever the job before it left behind.
@@ -40,9 +40,13 @@
   a `release` that was sent in time but not yet read. A hold that has ended never expires later.
 - A hold ends as soon as the server notices that its connection is ending, for any reason. A holder
   that only closes its sending side keeps it until its last line is answered, or its time is up.
-- A job that has been queued runs even if its client hangs up, and then its bits go to nobody. A
-  client that only closes its sending side has all of its jobs run and answered. A line with no line
-  ending doesn't run.
+- A job that has been queued runs even if its client hangs up, and then its bits go to nobody. A line
+  with no line ending doesn't run.
+- A client whose connection the server has ended keeps its place until its system has its replies,
+  and sees the close within about 0.1 s of that. A slow sender that's told `busy` doesn't keep it.
+- A client that goes on sending after it has everything has no place. But if more than 32 do so at
+  once, the rest count toward a full server. With a limit of under 128 open files, a crowd of ended
+  clients can make a newcomer wait for 4 s, or 16 s if they go on sending.
 - After SIGTERM no more jobs are queued, even ones that were sent before it. Those in the queue go
   on being run and answered for 1 s, and any that are left then don't run. The connections are closed
   with no message. After 4 s the server stops regardless.
@@ -51,18 +55,18 @@
 - If a connection ends with no whole reply to a job, that job may or may not have run.
 - Of two equally short paths, the one with mode 0 at the first difference is inserted.
 - An inserted path is clocked like any other steps, with the input bit 0. So if it goes through a
-  load or a store state, the device loads or stores.
+  load or a store state, the device loads or stores, even in a hold.
 - A job with no steps just moves the controller to its start.
 - `continue` declares the `end` of this connection's last job, whatever has run since and whatever a
-  `held` said. The job is then treated just as if it had named that state.
+  `held` said. The job is then treated just as if it had named that state. So if another client has
+  moved the controller, it gets the shortest path back, and isn't refused.
 - `nothing_to_continue` is only for a well-formed line. It's given without waiting in the queue, and
   ends a hold as any refusal does.
 - Lines end with LF or CR LF. Any run of spaces, tabs, form feeds or CRs separates words. A blank
   line is refused. So is one of over 2,000,064 bytes, as `too_long`, however few steps it has.
 - A connection that begins as HTTP or TLS does is closed with no message.
 - A client that is silent for a minute, or reads none of a waiting reply for a minute, is disconnected.
-  That goes for a holder too. Reading is only noticed in large steps, so 1 KB a second can count as
-  none.
+  That goes for a holder too.
 - The server takes as many clients as its memory and open files have room for. When it's full, a new
   client is told `busy`, unless it can take the place of one that hasn't sent a request yet, or is
   very slow in sending one. Then that one is told `busy`. Each client counts as 20 MB. With under

@@ -61,6 +61,21 @@ closed. The codes are `bad_request`, `unknown_state`, `bad_bits`, `length_mismat
 `busy`, `already_held` (a `hold` from the holder), `not_held` (a `release` from anyone else),
 `hold_expired` and `nothing_to_continue`.
 
+### When the server ends a connection
+That happens after a refusal, an expired hold, a minute of silence or SIGTERM. Whatever you send from
+then on is discarded: it runs no job, gets no answer and costs you no reply. You still get every reply
+whole and in order, then the error if there is one, and then an ordinary close.
+
+You have to read in time, though. The server cuts you off at these points, and anything that you send
+after that resets the connection.
+- **While replies are still on their way,** once you've read none of them for a minute, whatever you
+  send. Reading is only noticed in large steps, so even 2 KB a second can count as none.
+- **Once your system has them all,** after a minute of silence. **A client that never stops sending
+  is cut off four minutes after its system has its last reply.** It can be sooner if a newcomer needs
+  the room, and with a limit of under 128 open files these times are 4 s and 16 s.
+- **In a shutdown,** as soon as your system has them all, or 3.7 s after SIGTERM. The rest of the 4 s
+  is for the server to exit.
+
 ### Holds
 A `hold` waits in the queue as a job does, and `held` says where the controller is when its turn
 comes. From then on only the holder's jobs run. Other clients wait, and go on in their queued order
@@ -157,6 +172,8 @@ About the rules for whose turn it is, in src/turns.stet:
 About a connection:
 - Only a line that a client sent can queue a job. It's queued once, unchanged, and never after the
   connection has seen that the server is shutting down.
+- A line is only queued if the queue has answered every earlier line of that connection. So nothing is
+  queued after a refused line, or after one that wasn't carried out.
 - A `continue` starts at the `end` of that connection's last job. If there was none, it's never queued.
 - Each line's reply or refusal is passed to the socket before the next line is read. A holder may be
   given `hold_expired` instead, but never in place of a `done` that came back from the queue.
@@ -164,8 +181,8 @@ About a connection:
 - While a connection is marked as holding, its jobs never go to the back of the queue, and another
   `hold` gets `already_held`. Otherwise a `release` gets `not_held`. Neither code waits for a turn,
   or is given in any other case.
-- Only whole lines are read, and only those replies are written, apart from a last `busy` or
-  `too_long`.
+- Only whole lines are read, and no input is discarded until the last has been. Only those replies
+  are written, apart from a last `busy`, or `too_long` for a line that's too long to read.
 
 ## What's only tested
 - What a single clock does: that the table and the device are as described above. They're compared
@@ -174,9 +191,8 @@ About a connection:
   line or a `continue` with no earlier job gets.
 - That each job runs exactly once, that all run one at a time on one controller, and that each reply
   reaches the client that sent the job. Simulated clients race, split their lines, hang up and stop
-  reading, and a hundred real ones run against the built server. There's one known
-  [bug](REVIEWS.md): a client that sends a line some seconds after a refusal or an expired hold can
-  lose replies that it hasn't read yet.
+  reading, and a hundred real ones run against the built server.
+- That a client which hangs up at any point has only its earliest jobs run.
 - That jobs which wait together run in the order they were queued, and that clients take turns when
   one has sent far ahead.
 - That the running server keeps to the rules for holds, that a connection stays marked as holding
@@ -188,6 +204,9 @@ About a connection:
   reading. That it ends with its connection, even in a crash, and at SIGTERM. That nobody is
   disconnected for waiting.
 - That a refused line closes the connection.
+- That what a client sends after the server has ended its connection costs it no reply, and when it's
+  cut off. Generated clients pause, read slowly and send late, and real ones do so in a crowd. That
+  one which has read everything delays no shutdown and keeps no newcomer out.
 - That a shutdown runs the waiting jobs for a second, starts none after that, and answers those that
   ran. That's simulated under generated loads, and thirty real clients send back to back. Replies
   that can't be delivered in its 4 s are lost.

@@ -5,11 +5,13 @@ import test_peers { Client, EventKind, Step, with_peers }
 pub data Ending { kind: EventKind, at_ms: Int }
 
 // All that each client received, when the last of that came, and the ending of each connection that
-// the server ended.
+// the server ended. The server may keep a socket open after that, and `dropped_at_ms` has the times
+// at which it let go of one.
 pub data Transcript {
   heard: Map<Text, Text> = Map(),
   heard_at_ms: Map<Text, Int> = Map(),
   endings: Map<Text, Ending> = Map(),
+  dropped_at_ms: List<Int> = [],
 }
 
 pub const expired = "error hold_expired the hold's time is up, so no more of its jobs run\n"
@@ -32,6 +34,10 @@ pub fn play(clients: [Client], time: Duration, server: concurrent fn()) -> Trans
   }, server)
 
   expect outcome.unfinished_steps.is_empty()
+  for event in outcome.traffic {
+    if event.side is :server and event.kind is :closed { transcript.dropped_at_ms.push(event.at) }
+  }
+
   transcript
 }
 

@@ -854,3 +854,17 @@ test "whenever a client hangs up, the jobs that run are its earliest, whole and 
   all_jobs = replies.lines().filter(line => line.starts_with("done ")).map(line => "{line}\n")
   expect all_jobs.join("").starts_with(ran.join(""))
 }
+
+test "an ended client is cut off after a minute of silence, or four minutes of sending"
+    with fake_net, Signal = no_sigterm {
+  (times, cut_off_ms) = each((0, 60_000), (10, 130_000), (34, 240_000))
+  transcript = play(
+    [client("ann", [send(0, "job idel - -\n")] + chatter(7000, times))],
+    job_queue.drive_controller,
+    time: 6m,
+  )
+
+  expect transcript.dropped_at_ms is [at_ms] and cut_off_ms <= at_ms <= cut_off_ms + 1000
+  expect transcript.ends_with_close("ann", protocol.refusal_line(:unknown_state))
+  expect jobs_run() == 0
+}
