@@ -840,7 +840,13 @@ test "whenever a client hangs up, the jobs that run are its earliest, whole and 
   lines = plan.lines()
   script = lines.join("")
   sent = script.first_bytes(max(script.size - 3 * Int(unsent_bytes), 0))
-  leave = Step { after_ms: 400 * Int(leaves_after), action: if resets { :reset } else { :close } }
+
+  // A reset doesn't wait for the send before it, and `play` expects every step to finish.
+  leave = Step {
+    after_ms: 50 + 400 * Int(leaves_after),
+    action: if resets { :reset } else { :close },
+  }
+
   _ = play([client("bob", [send(100, sent), leave])], () => {
     if tasks.sleep(1s) is :woke { run_slowly(500ms) }
   })
