@@ -587,7 +587,7 @@ fn Cause.replies_around(self, reports: Str) -> Text {
 
 const late_texts: List<Text> = ["job reset - -\n", "release\n", "hold 5\n", "\n", "job re"]
 
-// Both keep to the one-minute limits.
+// Both keep to the one-minute limits, which the simulated network applies to each whole write.
 type Reader = pauses(Digit) | steady
 type Sizes = List<Digit> where 1 <= it.size <= 3
 type LateSends = List<(Digit, Digit)> where 1 <= it.size <= 4
@@ -601,7 +601,7 @@ test "nothing that a client sends after its connection is ended is carried out, 
   jobs = sizes.map(size => scan(8 + 8000 * Int(size)))
   reading: List<Step> = match reader {
     :pauses(pause) => [stop_reading(), resume_reading(6000 * Int(pause))]
-    :steady => [Step { action: :limit_reads(1000, 1000) }]
+    :steady => [Step { action: :limit_reads(1500, 1000) }]
   }
 
   sending = late.map(((gap, text)) => {
