@@ -8,7 +8,8 @@ controller for a whole test, so that nobody else's job runs between its own.
     stet build
     tmp/main --listen 127.0.0.1:9000
 
-There's no sign-in, so listen only where the lab's own programs can reach.
+There's no sign-in, so listen only where the lab's own programs can reach. Nothing is saved, so after
+a restart the controller is in `reset`, and jobs count from 1 again.
 
 ## The protocol
 A client sends one line for each request, and gets one line back for each, in the same order.
@@ -46,7 +47,10 @@ On a fresh server, it prints:
     done job=4 from=run path=11100 captured=11110000 end=shift_b
     released jobs=4
 
-Outside a hold, another client's job may run between two of yours and change the device.
+A job with no steps just moves the controller to its start. An inserted path is clocked like any other
+steps, with the input bit 0. So if it goes through a load or a store state, the device loads or stores,
+even in a hold. Outside a hold, another client's job may also run between two of yours and change the
+device.
 
 A client may send requests ahead, but it has to read its replies as it goes. The server reads no more
 from it while they're backed up.
@@ -66,6 +70,13 @@ That happens after a refusal, an expired hold, a minute of silence or SIGTERM. W
 then on is discarded: it runs no job, gets no answer and costs you no reply. You still get every reply
 whole and in order, then the error if there is one, and then an ordinary close.
 
+A client that reads none of a waiting reply for a minute is disconnected too, even if it's a holder.
+Nobody is disconnected for waiting in the queue, however long the holds ahead of them last.
+
+After SIGTERM no more jobs are queued and no more holds are granted. The jobs in the queue go on being
+run and answered for 1 s, and any that are left then don't run. The connections are closed with no
+message, and after 4 s the server stops regardless.
+
 You have to read in time, though. The server cuts you off at these points, and anything that you send
 after that resets the connection.
 - **While replies are still on their way,** once you've read none of them for a minute, whatever you
@@ -76,17 +87,24 @@ after that resets the connection.
 - **In a shutdown,** as soon as your system has them all, or 3.7 s after SIGTERM. The rest of the 4 s
   is for the server to exit.
 
+**A reply counts as delivered once your system has it,** even if your program hasn't read it. Neither a
+shutdown nor a newcomer waits for you to read it, so the server may close its socket first, and a line
+that you send then gets a reset. On Linux you can still read your replies and the close, but your next
+send fails. Other systems may discard the replies.
+
 ### Holds
 A `hold` waits in the queue as a job does, and `held` says where the controller is when its turn
 comes. From then on only the holder's jobs run. Other clients wait, and go on in their queued order
 when the hold ends. `released` says how many jobs ran in it. Neither request clocks anything or takes
 a job number, and a client that holds again goes to the back.
 
-A hold also ends in these ways. A job that the holder has already queued still runs whole.
+A hold also ends in these ways. A job that the holder has already queued still runs whole, before
+anyone else's.
 - **Its time is up.** SECONDS is 1 to 600, in one to three digits, and counts from when the hold is
   granted. After the replies to its jobs that ran, the holder is sent `hold_expired` without having
   to ask, and is disconnected. None of its later jobs runs.
-- **Its connection ends.** A client that's silent for a minute is disconnected, even in a longer hold.
+- **Its connection ends,** for any reason. The hold is over as soon as the server notices. A client
+  that's silent for a minute is disconnected, even in a longer hold.
 - **The server gets SIGTERM.** The holder, and clients waiting for a hold, are closed with no message.
 
 ### Cutting a job into pieces
