@@ -6,7 +6,8 @@ import test_peers { Client, Step }
 import unix { FakeProcess }
 import server/scenarios { checkpoint, close, send_sigterm, wait, write_bytes }
 import ./model { Model }
-import ./peers { client, expired }
+import ./peers { client }
+import ./samples { expired, five_stored, scan, store_five }
 
 fn with_server(scenario: fn()) {
   scenarios.run(main, settings: ["--listen", "127.0.0.1:8090"], scenario)
@@ -38,7 +39,7 @@ test "a job is told the path from where the last one ended" with scenarios {
 test "a client that writes, runs and reads the device gets its sum" with scenarios {
   with_server(() => {
     // It stores 5 in register A, adds it to B three times, and reads 15, all lowest bit first.
-    jobs = "job shift_a 0000000011 1010000000\njob run 000 000\njob shift_b 00000000 00000000\n"
+    jobs = "{store_five}job run 000 000\njob shift_b 00000000 00000000\n"
     expect send("ann", jobs).lines() == [
       "done job=1 from=reset path=0100 captured=00000000 end=store_a",
       "done job=2 from=store_a path=10 captured=- end=run",
@@ -111,9 +112,6 @@ test "a shutdown doesn't wait for an idle client" with scenarios {
     expect elapsed_ms < 1000
   })
 }
-
-const store_five = "job shift_a 0000000011 1010000000\n"
-const five_stored = "done job=1 from=reset path=0100 captured=00000000 end=store_a\n"
 
 test "nobody else's job runs inside a hold" with scenarios {
   with_server(() => {
@@ -469,12 +467,8 @@ test "a client that has finished sending still gets every reply" with fake_net {
 }
 
 test "a client that stops reading doesn't hold up the others" with fake_net {
-  bits = "0".repeat(200_000)
   heard = play([
-    client("ann", [
-      Step { action: :limit_reads(0, 1) },
-      test_peers.send(10, "job shift_a {bits} {bits}\n"),
-    ]),
+    client("ann", [Step { action: :limit_reads(0, 1) }, test_peers.send(10, scan(200_000, "0"))]),
     client("bob", [test_peers.send(1000, "job shift_a 0 0\n")]),
   ])
 
@@ -484,12 +478,11 @@ test "a client that stops reading doesn't hold up the others" with fake_net {
 // Plays a client that sends a long job and a short one, and reads nothing for this long. Returns
 // what it then receives, and what another client does afterward.
 fn pause_reading(pause: Duration) -> (Text, Text) {
-  bits = "0".repeat(200_000)
   heard = play(
     [
       client("ann", [
         Step { action: :limit_reads(0, 1) },
-        test_peers.send(10, "job shift_a {bits} {bits}\njob idle - -\n"),
+        test_peers.send(10, scan(200_000, "0") + "job idle - -\n"),
         Step { after_ms: pause.ms(), action: :limit_reads(1_000_000, 1) },
       ]),
       Client {

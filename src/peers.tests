@@ -14,8 +14,6 @@ pub data Transcript {
   dropped_at_ms: List<Int> = [],
 }
 
-pub const expired = "error hold_expired the hold's time is up, so no more of its jobs run\n"
-
 // Runs `server` beside the clients, for at most `time`.
 pub fn play(clients: [Client], time: Duration, server: concurrent fn()) -> Transcript {
   var transcript = Transcript {}

@@ -11,7 +11,11 @@ import ./controller { Controller }
 import ./job_queue { Jobs }
 import ./machine { State }
 import ./model { Model, request_for, take_turns }
-import ./peers { Transcript, client, expired }
+import ./peers { Transcript, client }
+import ./samples {
+  add_up, busy, expired, first_reply, five_stored, held, read_a, replies_for, replies_to, scan,
+  store_five, write_a, write_b,
+}
 
 with Jobs = mailbox.new(), Process = FakeProcess {}
 
@@ -54,18 +58,6 @@ fn run_only_one_job() {
   Jobs.reply(ticket, :done(scan_controller.run(job)))
   _ = tasks.sleep(1h)
 }
-
-// What each client receives if these jobs, each with its client's name, run in this order.
-fn replies_to(jobs: [(Str, Str)]) -> Map<Text, Text> {
-  var plain = Model {}, replies = Map<Text, Text>()
-  for (name, request) in jobs { replies.get_or_insert(name, "").add(plain.answer(request)) }
-  replies
-}
-
-const write_a = "job shift_a 0000000011 1011000100\n"
-const write_b = "job shift_b 000011 100100\n"
-const read_a = "job load_a 000000000 010101010\n"
-const add_up = "job run 000 000\n"
 
 data Arrival { rank: u8, start: State, steps: List<u8> }
 type Arrivals = List<Arrival> where 2 <= it.size <= 8
@@ -116,7 +108,7 @@ test "a waiting job keeps its turn when its client leaves" with fake_net {
   ]
 
   heard = play(clients, start_after_a_second).heard
-  expect heard.get("bob") == replies_to([("ann", write_a), ("bob", read_a)]).get("bob")
+  expect heard.get("bob") == replies_for("bob", [("ann", write_a), ("bob", read_a)])
   expect heard.get("ann") == ""
 }
 
@@ -134,8 +126,6 @@ test "a reply doesn't wait for the client's next job to have its turn" with fake
   expect transcript.heard == replies_to([("ann", write_a)])
 }
 
-const held = "held state=reset\n"
-
 // Whether a client's last reply came at this time, allowing for the simulated network's delays.
 fn Transcript.heard_around(self, name: Str, at_ms: Int) -> Bool {
   @heard_at_ms.get(name) is some(heard_at) and at_ms <= heard_at <= at_ms + 300
@@ -144,14 +134,13 @@ fn Transcript.heard_around(self, name: Str, at_ms: Int) -> Bool {
 test "a hold expires on time though its holder has sent half a line" with fake_net {
   transcript = play(
     [
-      client("ann", [send(100, "hold 1\njob shift_a 0000000011 1010000000\njob reset")]),
+      client("ann", [send(100, "hold 1\n{store_five}job reset")]),
       client("bob", [send(400, "job shift_a 00000000 00000000\n")]),
     ],
     job_queue.drive_controller,
   )
 
-  expect transcript.heard.get("ann")
-    == held + "done job=1 from=reset path=0100 captured=00000000 end=store_a\n" + expired
+  expect transcript.heard.get("ann") == held + five_stored + expired
   expect transcript.heard.get("bob")
     == "done job=2 from=store_a path=0100 captured=10100000 end=shift_a\n"
   expect transcript.heard_around("ann", 1100) and transcript.heard_around("bob", 1100)
@@ -160,7 +149,7 @@ test "a hold expires on time though its holder has sent half a line" with fake_n
 
 test "a hold expires on time though its holder has stopped reading, and it's told after its replies"
     with fake_net {
-  long_job = "job shift_a {"0".repeat(200_000)} {"0".repeat(200_000)}\n"
+  long_job = scan(200_000)
   later = each("job reset - -\n", "job continue - -\n", "release\n", "hold 5\n", "nonsense\n")
   transcript = play(
     [
@@ -177,12 +166,11 @@ test "a hold expires on time though its holder has stopped reading, and it's tol
 
   expect transcript.heard.get("bob") == "done job=2 from=shift_a path=110 captured=- end=idle\n"
   expect transcript.heard_around("bob", 2100)
-  expect transcript.heard.get("ann")
-    == held + (replies_to([("ann", long_job)]).get("ann") else "") + expired
+  expect transcript.heard.get("ann") == held + first_reply(long_job) + expired
 }
 
 test "a holder that stops reading for a minute loses a longer hold" with fake_net {
-  long_job = "job shift_a {"0".repeat(200_000)} {"0".repeat(200_000)}\n"
+  long_job = scan(200_000)
   transcript = play(
     [
       client("ann", [Step { action: :limit_reads(0, 1) }, send(100, "hold 600\n" + long_job)]),
@@ -205,9 +193,9 @@ test "a holder that sends without a pause only overstays to finish one job" with
     () => run_slowly(700ms),
   )
 
-  replies = replies_to([("ann", add_up), ("ann", add_up), ("bob", "job run - -\n")])
-  expect transcript.heard.get("ann") == held + (replies.get("ann") else "") + expired
-  expect transcript.heard.get("bob") == replies.get("bob")
+  turns: List<(Str, Str)> = [("ann", add_up), ("ann", add_up), ("bob", "job run - -\n")]
+  expect transcript.heard.get("ann") == held + replies_for("ann", turns) + expired
+  expect transcript.heard.get("bob") == replies_for("bob", turns)
 }
 
 test "a holder that closes its sending side has its jobs answered, and then the others go on"
@@ -220,9 +208,8 @@ test "a holder that closes its sending side has its jobs answered, and then the 
     () => run_slowly(500ms),
   )
 
-  var expected = replies_to([("ann", write_a), ("ann", add_up), ("bob", read_a)])
-  expected["ann"] = held + (expected.get("ann") else "")
-  expect transcript.heard == expected
+  expect transcript.heard
+    == replies_to([("ann", "hold 600\n"), ("ann", write_a), ("ann", add_up), ("bob", read_a)])
   expect transcript.heard_around("bob", 1600)
 }
 
@@ -236,7 +223,7 @@ test "a client that leaves while it waits for a hold keeps nobody waiting" with 
     start_after_a_second,
   )
 
-  expect transcript.heard.get("bob") == replies_to([("bob", read_a)]).get("bob")
+  expect transcript.heard.get("bob") == first_reply(read_a)
   expect transcript.heard_around("bob", 1000)
 }
 
@@ -361,8 +348,6 @@ test "a connection that crashes gives up its hold, granted or not" with fake_net
   expect transcript.heard_around("bob", max(600, controller_starts.ms()))
 }
 
-const busy = "error busy the server has no room, so try again later\n"
-
 test "a full server says that it's busy, runs nothing of that client's, and serves it later"
     with fake_net {
   dial = Step { after_ms: 200, action: :dial(8090) }
@@ -437,7 +422,7 @@ test "a shutdown runs and answers the waiting jobs, and queues no more"
 }
 
 test "a shutdown waits for a client to read a long reply" with fake_net, Signal = sigterm {
-  request = "job shift_a {"0".repeat(200_000)} {"10".repeat(100_000)}\n"
+  request = scan(200_000, "10")
   clients = [client("ann", [Step { action: :limit_reads(10_000, 100) }, send(10, request)])]
 
   transcript = play(clients, job_queue.drive_controller)
@@ -459,7 +444,7 @@ test "a shutdown that runs out of time still sends the replies to jobs that ran"
 test "a shutdown with a long queue starts no job too late to answer it"
     with fake_net, Signal = sigterm {
   // The queue holds 5 s of work, and each reply takes half a second to read.
-  request = "job shift_a {"0".repeat(50_000)} {"10".repeat(25_000)}\n"
+  request = scan(50_000, "10")
   steps = [Step { action: :limit_reads(10_000, 100) }, send(10, request)]
   clients = List.filled_by(10, at => client("client-{at}", steps))
 
@@ -491,7 +476,7 @@ test "a shutdown ends a hold at once, whatever its holder is doing"
 
 test "a shutdown doesn't wait for a holder to read, and grants no more holds"
     with fake_net, Signal = sigterm {
-  long_job = "job shift_a {"0".repeat(200_000)} {"0".repeat(200_000)}\n"
+  long_job = scan(200_000)
   transcript = play(
     [
       client("ann", [
@@ -505,8 +490,7 @@ test "a shutdown doesn't wait for a holder to read, and grants no more holds"
     job_queue.drive_controller,
   )
 
-  var expected = replies_to([("ann", long_job), ("bob", read_a)])
-  expected["ann"] = held + (expected.get("ann") else "")
+  var expected = replies_to([("ann", "hold 1\n"), ("ann", long_job), ("bob", read_a)])
   expected["cat"] = ""
   expect transcript.heard == expected
   expect transcript.heard_around("bob", sigterm.at_ms)
@@ -522,9 +506,7 @@ test "a shutdown lets a holder's job finish ahead of the others" with fake_net, 
     () => run_slowly(700ms),
   )
 
-  var expected = replies_to([("ann", write_a), ("bob", read_a)])
-  expected["ann"] = held + (expected.get("ann") else "")
-  expect transcript.heard == expected
+  expect transcript.heard == replies_to([("ann", "hold 600\n"), ("ann", write_a), ("bob", read_a)])
 }
 
 type Digit = u8 where it <= 9
@@ -535,8 +517,7 @@ test "a shutdown answers every job that ran, whatever the load" (loads: Loads, s
     with fake_net, Signal = sigterm {
   // A job takes up to half a second to run, and its reply as long again to read.
   clients = List.filled_by(loads.size, at => {
-    bits = "0".repeat(1 + 10_000 * Int(loads[at].size))
-    requests = "job shift_a {bits} {bits}\n".repeat(1 + Int(loads[at].jobs_ahead) % 3)
+    requests = scan(1 + 10_000 * Int(loads[at].size)).repeat(1 + Int(loads[at].jobs_ahead) % 3)
     client("client-{at}", [
       Step { action: :limit_reads(20_000, 100) },
       send(50 * Int(loads[at].sent_at), requests),
@@ -555,10 +536,6 @@ test "a shutdown answers every job that ran, whatever the load" (loads: Loads, s
 }
 
 const no_sigterm = FakeSignal { at_ms: 1h.ms() }  // By default it would come after 100 s.
-
-// A simulated client's system takes 32 KB that it hasn't read, and the server's holds 32 KB more.
-// So a scan's size decides where the end of its reply waits.
-fn scan(steps: Size) -> Text { request_for("shift_a", List.filled(steps, u8(0))) }
 
 fn stop_reading() -> Step { Step { action: :limit_reads(0, 1) } }
 
@@ -620,7 +597,7 @@ test "nothing that a client sends after its connection is ended is carried out, 
   // A hold may expire before all of its jobs have run.
   ran = jobs_run()
   expect ran == jobs.size or (cause is :overstayed and 1 <= ran < jobs.size)
-  reports = replies_to(jobs[..ran].map(job => ("ann", job[..]))).get("ann") else ""
+  reports = replies_for("ann", jobs[..ran].map(job => ("ann", job[..])))
   expect transcript.ends_with_close("ann", cause.replies_around(reports))
 }
 
@@ -641,7 +618,7 @@ test "nothing that a client sends in a shutdown is carried out, or costs a reply
     job_queue.drive_controller,
   )
 
-  report = replies_to([("ann", job)]).get("ann") else ""
+  report = first_reply(job)
   expect transcript.ends_with_close("ann", cause?.replies_around(report) else report)
   expect jobs_run() == 1 and transcript.all_closed_by(5000 + 4000)
 }
@@ -661,8 +638,7 @@ test "an expired holder may wait for just under a minute, send lines and then re
     job_queue.drive_controller,
   )
 
-  report = replies_to([("ann", job)]).get("ann") else ""
-  expect transcript.ends_with_close("ann", held + report + expired)
+  expect transcript.ends_with_close("ann", held + first_reply(job) + expired)
 }
 
 // Connects at this time, and sends one line.
@@ -688,12 +664,12 @@ test "an ended client that reads is closed at once, and then keeps no newcomer o
     max_connections: 1,
   )
 
-  replies = replies_to([("ann", job), ("bob", add_up)])
-  expect transcript.ends_with_close("ann", cause.replies_around(replies.get("ann") else ""))
+  expect transcript.ends_with_close("ann", cause.replies_around(first_reply(job)))
   expect transcript.endings.get("ann") is some(end)
     and transcript.heard_at_ms.get("ann") is some(heard_at)
     and end.at_ms - heard_at <= 100
-  expect transcript.heard.get("bob") == replies.get("bob") and transcript.heard_around("bob", 2000)
+  expect transcript.heard.get("bob") == replies_for("bob", [("ann", job), ("bob", add_up)])
+  expect transcript.heard_around("bob", 2000)
 }
 
 test "an ended client that's still reading may be silent for over a minute"
@@ -713,8 +689,7 @@ test "an ended client that's still reading may be silent for over a minute"
     time: 5m,
   )
 
-  report = replies_to([("ann", job)]).get("ann") else ""
-  expect transcript.ends_with_close("ann", cause.replies_around(report))
+  expect transcript.ends_with_close("ann", cause.replies_around(first_reply(job)))
 }
 
 test "an ended client that has stopped reading has its place for a minute, whatever it sends"
@@ -734,7 +709,7 @@ test "an ended client that has stopped reading has its place for a minute, whate
   )
 
   expect transcript.heard.get("bob") == busy
-  expect transcript.heard.get("cat") == replies_to([("ann", job), ("cat", add_up)]).get("cat")
+  expect transcript.heard.get("cat") == replies_for("cat", [("ann", job), ("cat", add_up)])
 }
 
 test "an ended client is told why, even if its replies have just filled the buffers" with fake_net {
@@ -751,8 +726,7 @@ test "an ended client is told why, even if its replies have just filled the buff
     job_queue.drive_controller,
   )
 
-  report = replies_to([("ann", job)]).get("ann") else ""
-  expect transcript.ends_with_close("ann", cause.replies_around(report))
+  expect transcript.ends_with_close("ann", cause.replies_around(first_reply(job)))
 }
 
 test "a client that's ended for its silence while it reads loses no reply to a late line"
@@ -772,7 +746,7 @@ test "a client that's ended for its silence while it reads loses no reply to a l
     time: 8m,
   )
 
-  expect transcript.ends_with_close("ann", replies_to([("ann", job)]).get("ann") else "")
+  expect transcript.ends_with_close("ann", first_reply(job))
 }
 
 test "a client that neither sends nor reads loses its place after a minute" with fake_net {
@@ -783,11 +757,8 @@ test "a client that neither sends nor reads loses its place after a minute" with
     max_connections: 1,
   )
 
-  expect transcript.heard.get("bob") == replies_to([("ann", job), ("bob", add_up)]).get("bob")
+  expect transcript.heard.get("bob") == replies_for("bob", [("ann", job), ("bob", add_up)])
 }
-
-const store_five = "job shift_a 0000000011 1010000000\n"
-const five_stored = "done job=1 from=reset path=0100 captured=00000000 end=store_a\n"
 
 test "a client that only asks for a hold calls its test off by hanging up" with fake_net {
   read_back = "job shift_a 00000000 00000000\n"
