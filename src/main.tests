@@ -2,11 +2,11 @@
 import concurrency_check { Timing }
 import fake_net
 import system { FakeEnv }
-import test_peers { Client, Step }
+import test_peers { Client }
 import unix { FakeProcess }
 import server/scenarios { checkpoint, close, send_sigterm, wait, write_bytes }
 import ./model { Model }
-import ./peers { client }
+import ./peers { client, hang_up, newcomer, resume_reading, stop_reading, stop_sending }
 import ./samples { expired, five_stored, scan, store_five }
 
 fn with_server(scenario: fn()) {
@@ -448,10 +448,7 @@ test "jobs run in the order in which their last bytes arrived" with fake_net {
 test "a client that hangs up early has its whole job run, and nobody else gets its bits"
     with fake_net {
   heard = play([
-    client("ann", [
-      test_peers.send(10, "job shift_a 0000000000 1111111111\n"),
-      Step { action: :close },
-    ]),
+    client("ann", [test_peers.send(10, "job shift_a 0000000000 1111111111\n"), hang_up()]),
     client("bob", [test_peers.send(100, "job shift_a 000 000\n")]),
   ])
 
@@ -459,8 +456,7 @@ test "a client that hangs up early has its whole job run, and nobody else gets i
 }
 
 test "a client that has finished sending still gets every reply" with fake_net {
-  heard =
-    play([client("ann", [test_peers.send(10, scripts[0].join("")), Step { action: :shutdown }])])
+  heard = play([client("ann", [test_peers.send(10, scripts[0].join("")), stop_sending()])])
 
   var plain = Model {}
   expect heard.get("ann") == plain.answer(scripts[0][0]) + plain.answer(scripts[0][1])
@@ -468,7 +464,7 @@ test "a client that has finished sending still gets every reply" with fake_net {
 
 test "a client that stops reading doesn't hold up the others" with fake_net {
   heard = play([
-    client("ann", [Step { action: :limit_reads(0, 1) }, test_peers.send(10, scan(200_000, "0"))]),
+    client("ann", [stop_reading(), test_peers.send(10, scan(200_000, "0"))]),
     client("bob", [test_peers.send(1000, "job shift_a 0 0\n")]),
   ])
 
@@ -481,17 +477,11 @@ fn pause_reading(pause: Duration) -> (Text, Text) {
   heard = play(
     [
       client("ann", [
-        Step { action: :limit_reads(0, 1) },
+        stop_reading(),
         test_peers.send(10, scan(200_000, "0") + "job idle - -\n"),
-        Step { after_ms: pause.ms(), action: :limit_reads(1_000_000, 1) },
+        resume_reading(pause.ms()),
       ]),
-      Client {
-        name: "bob",
-        steps: [
-          Step { after_ms: 70_000, action: :dial(8090) },
-          test_peers.send(0, "job run - -\n"),
-        ],
-      },
+      newcomer("bob", 70_000, "job run - -\n"),
     ],
     time: 80s,
   )

@@ -11,7 +11,9 @@ import ./controller { Controller }
 import ./job_queue { Jobs }
 import ./machine { State }
 import ./model { Model, request_for, take_turns }
-import ./peers { Transcript, client }
+import ./peers {
+  Transcript, client, hang_up, newcomer, read_slowly, resume_reading, stop_reading, stop_sending,
+}
 import ./samples {
   add_up, busy, expired, first_reply, five_stored, held, read_a, replies_for, replies_to, scan,
   store_five, write_a, write_b,
@@ -101,9 +103,8 @@ test "clients take turns, however far ahead one has sent" with fake_net {
 }
 
 test "a waiting job keeps its turn when its client leaves" with fake_net {
-  leaving: test_peers.Action = each(:close, :reset)
   clients = [
-    client("ann", [send(100, write_a), Step { after_ms: 100, action: leaving }]),
+    client("ann", [send(100, write_a), hang_up(100, resets: each(false, true))]),
     client("bob", [send(300, read_a)]),
   ]
 
@@ -121,14 +122,8 @@ test "a client that waits over a minute for its turn isn't disconnected" with fa
 }
 
 test "a reply doesn't wait for the client's next job to have its turn" with fake_net {
-  give_up = Step { after_ms: 1000, action: :close }
-  transcript = play([client("ann", [send(100, write_a + add_up), give_up])], run_only_one_job)
+  transcript = play([client("ann", [send(100, write_a + add_up), hang_up(1000)])], run_only_one_job)
   expect transcript.heard == replies_to([("ann", write_a)])
-}
-
-// Whether a client's last reply came at this time, allowing for the simulated network's delays.
-fn Transcript.heard_around(self, name: Str, at_ms: Int) -> Bool {
-  @heard_at_ms.get(name) is some(heard_at) and at_ms <= heard_at <= at_ms + 300
 }
 
 test "a hold expires on time though its holder has sent half a line" with fake_net {
@@ -157,7 +152,7 @@ test "a hold expires on time though its holder has stopped reading, and it's tol
         send(100, "hold 2\n"),
         Step { after_ms: 300, action: :limit_reads(0, 1) },
         send(0, long_job + later),
-        Step { after_ms: 10_000, action: :limit_reads(1_000_000, 1) },
+        resume_reading(10_000),
       ]),
       client("bob", [send(500, "job idle - -\n")]),
     ],
@@ -173,7 +168,7 @@ test "a holder that stops reading for a minute loses a longer hold" with fake_ne
   long_job = scan(200_000)
   transcript = play(
     [
-      client("ann", [Step { action: :limit_reads(0, 1) }, send(100, "hold 600\n" + long_job)]),
+      client("ann", [stop_reading(), send(100, "hold 600\n" + long_job)]),
       client("bob", [send(500, "job idle - -\n")]),
     ],
     job_queue.drive_controller,
@@ -184,7 +179,7 @@ test "a holder that stops reading for a minute loses a longer hold" with fake_ne
 }
 
 test "a holder that sends without a pause only overstays to finish one job" with fake_net {
-  ending: List<Step> = each([], [Step { action: :shutdown }])
+  ending: List<Step> = each([], [stop_sending()])
   transcript = play(
     [
       client("ann", [send(100, "hold 1\n" + add_up.repeat(20))] + ending),
@@ -202,7 +197,7 @@ test "a holder that closes its sending side has its jobs answered, and then the 
     with fake_net {
   transcript = play(
     [
-      client("ann", [send(100, "hold 600\n" + write_a + add_up), Step { action: :shutdown }]),
+      client("ann", [send(100, "hold 600\n" + write_a + add_up), stop_sending()]),
       client("bob", [send(300, read_a)]),
     ],
     () => run_slowly(500ms),
@@ -214,10 +209,9 @@ test "a holder that closes its sending side has its jobs answered, and then the 
 }
 
 test "a client that leaves while it waits for a hold keeps nobody waiting" with fake_net {
-  leaving: test_peers.Action = each(:close, :reset)
   transcript = play(
     [
-      client("ann", [send(100, "hold 600\n"), Step { after_ms: 100, action: leaving }]),
+      client("ann", [send(100, "hold 600\n"), hang_up(100, resets: each(false, true))]),
       client("bob", [send(300, read_a)]),
     ],
     start_after_a_second,
@@ -313,13 +307,7 @@ test "pieces in a hold do what the uncut job does" (start: State, pieces: Pieces
 test "a connection that crashes gives up its hold, granted or not" with fake_net {
   sim.allow_panics(1)
   controller_starts = each(0s, 1s)
-  clients = [
-    client("ann", [send(100, "hold 600\n")]),
-    Client {
-      name: "bob",
-      steps: [Step { after_ms: 300, action: :dial(8090) }, send(0, "job idle - -\n")],
-    },
-  ]
+  clients = [client("ann", [send(100, "hold 600\n")]), newcomer("bob", 300, "job idle - -\n")]
 
   began = Clock.monotonic()
   transcript = peers.play(clients, 5s, () => {
@@ -350,12 +338,11 @@ test "a connection that crashes gives up its hold, granted or not" with fake_net
 
 test "a full server says that it's busy, runs nothing of that client's, and serves it later"
     with fake_net {
-  dial = Step { after_ms: 200, action: :dial(8090) }
   clients = [
     client("ann", [send(10, write_a), send(400, add_up)]),
-    client("bob", [send(20, write_b), Step { after_ms: 500, action: :close }]),
-    Client { name: "cat", steps: [dial, send(0, write_b)] },
-    Client { name: "dan", steps: [Step { ..dial, after_ms: 1000 }, send(0, read_a)] },
+    client("bob", [send(20, write_b), hang_up(500)]),
+    newcomer("cat", 200, write_b),
+    newcomer("dan", 1000, read_a),
   ]
 
   transcript = play(clients, job_queue.drive_controller, max_connections: 2)
@@ -366,10 +353,7 @@ test "a full server says that it's busy, runs nothing of that client's, and serv
 }
 
 test "a client that has sent nothing gives up its place in a full server" with fake_net {
-  clients = [
-    client("ann", []),
-    Client { name: "bob", steps: [Step { after_ms: 6000, action: :dial(8090) }, send(0, write_a)] },
-  ]
+  clients = [client("ann", []), newcomer("bob", 6000, write_a)]
 
   transcript = play(clients, job_queue.drive_controller, max_connections: 1)
   var expected = replies_to([("bob", write_a)])
@@ -383,10 +367,7 @@ test "a holder and a client that waits for a hold keep their places in a full se
   clients = [
     client("ann", [send(100, "hold 30\n"), send(20_000, "release\n")]),
     client("bob", [send(300, "hold 30\n"), send(21_000, "release\n")]),
-    Client {
-      name: "cat",
-      steps: [Step { after_ms: 10_000, action: :dial(8090) }, send(0, write_a)],
-    },
+    newcomer("cat", 10_000, write_a),
   ]
 
   heard = play(clients, job_queue.drive_controller, max_connections: 2).heard
@@ -395,13 +376,6 @@ test "a holder and a client that waits for a hold keep their places in a full se
 }
 
 const sigterm = FakeSignal { at_ms: 500 }
-
-// Whether the server closed every client's connection by this time, and reset none.
-fn Transcript.all_closed_by(self, at_ms: Int) -> Bool {
-  @heard.all(
-    (name, _) => @endings.get(name) is some(end) and end.kind == :ended and end.at_ms <= at_ms
-  )
-}
 
 fn jobs_run() -> Int { Jobs.reply.calls.count(call => call.args.reply is :done(_)) }
 
@@ -423,7 +397,7 @@ test "a shutdown runs and answers the waiting jobs, and queues no more"
 
 test "a shutdown waits for a client to read a long reply" with fake_net, Signal = sigterm {
   request = scan(200_000, "10")
-  clients = [client("ann", [Step { action: :limit_reads(10_000, 100) }, send(10, request)])]
+  clients = [client("ann", [read_slowly(10_000, every_ms: 100), send(10, request)])]
 
   transcript = play(clients, job_queue.drive_controller)
   expect transcript.heard == replies_to([("ann", request)])
@@ -445,7 +419,7 @@ test "a shutdown with a long queue starts no job too late to answer it"
     with fake_net, Signal = sigterm {
   // The queue holds 5 s of work, and each reply takes half a second to read.
   request = scan(50_000, "10")
-  steps = [Step { action: :limit_reads(10_000, 100) }, send(10, request)]
+  steps = [read_slowly(10_000, every_ms: 100), send(10, request)]
   clients = List.filled_by(10, at => client("client-{at}", steps))
 
   transcript = play(clients, () => run_slowly(500ms))
@@ -480,9 +454,9 @@ test "a shutdown doesn't wait for a holder to read, and grants no more holds"
   transcript = play(
     [
       client("ann", [
-        Step { action: :limit_reads(0, 1) },
+        stop_reading(),
         send(10, "hold 1\n" + long_job + add_up),
-        Step { after_ms: 2000, action: :limit_reads(1_000_000, 1) },
+        resume_reading(2000),
       ]),
       client("cat", [send(200, "hold 10\n" + add_up)]),
       client("bob", [send(300, read_a)]),
@@ -519,7 +493,7 @@ test "a shutdown answers every job that ran, whatever the load" (loads: Loads, s
   clients = List.filled_by(loads.size, at => {
     requests = scan(1 + 10_000 * Int(loads[at].size)).repeat(1 + Int(loads[at].jobs_ahead) % 3)
     client("client-{at}", [
-      Step { action: :limit_reads(20_000, 100) },
+      read_slowly(20_000, every_ms: 100),
       send(50 * Int(loads[at].sent_at), requests),
     ])
   })
@@ -536,15 +510,6 @@ test "a shutdown answers every job that ran, whatever the load" (loads: Loads, s
 }
 
 const no_sigterm = FakeSignal { at_ms: 1h.ms() }  // By default it would come after 100 s.
-
-fn stop_reading() -> Step { Step { action: :limit_reads(0, 1) } }
-
-fn resume_reading(after_ms: Int) -> Step { Step { after_ms, action: :limit_reads(1_000_000, 1) } }
-
-// Whether the client heard just this, and then an ordinary close.
-fn Transcript.ends_with_close(self, name: Str, expected: Str) -> Bool {
-  @heard.get(name) == expected and @endings.get(name)?.kind == :ended
-}
 
 // Why the server ends a connection: what the client sends before and after its jobs, and its error.
 table Cause  | opening: Str | closing: Str     | error: Refusal {
@@ -578,7 +543,7 @@ test "nothing that a client sends after its connection is ended is carried out, 
   jobs = sizes.map(size => scan(8 + 8000 * Int(size)))
   reading: List<Step> = match reader {
     :pauses(pause) => [stop_reading(), resume_reading(6000 * Int(pause))]
-    :steady => [Step { action: :limit_reads(1500, 1000) }]
+    :steady => [read_slowly(1500, every_ms: 1000)]
   }
 
   sending = late.map(((gap, text)) => {
@@ -641,11 +606,6 @@ test "an expired holder may wait for just under a minute, send lines and then re
   expect transcript.ends_with_close("ann", held + first_reply(job) + expired)
 }
 
-// Connects at this time, and sends one line.
-fn newcomer(name: Str, at_ms: Int, line: Str) -> Client {
-  Client { name, steps: [Step { after_ms: at_ms, action: :dial(8090) }, send(0, line)] }
-}
-
 // A client that sends a line this often, and this many times.
 fn chatter(every_ms: Int, times: Size) -> List<Step> {
   List.filled(times, send(every_ms, "job reset - -\n"))
@@ -679,7 +639,7 @@ test "an ended client that's still reading may be silent for over a minute"
   transcript = play(
     [
       client("ann", [
-        Step { action: :limit_reads(100, 1000) },
+        read_slowly(100, every_ms: 1000),
         send(0, cause.lines_around(job)),
         send(each(70_000, 260_000), "job reset - -\n"),
         resume_reading(20),
@@ -715,7 +675,7 @@ test "an ended client that has stopped reading has its place for a minute, whate
 test "an ended client is told why, even if its replies have just filled the buffers" with fake_net {
   job = scan(65_470)
   cause = each(Cause.misspelled, :long_line)
-  ending: List<Step> = each([], [Step { action: :shutdown }])
+  ending: List<Step> = each([], [stop_sending()])
   transcript = play(
     [
       client(
@@ -736,7 +696,7 @@ test "a client that's ended for its silence while it reads loses no reply to a l
   transcript = play(
     [
       client("ann", [
-        Step { action: :limit_reads(50, 1000) },
+        read_slowly(50, every_ms: 1000),
         send(0, job + each("", "job re")),
         send(each(220_000, 400_000), "set - -\n"),
         resume_reading(20),
@@ -769,7 +729,7 @@ test "a client that only asks for a hold calls its test off by hanging up" with 
         send(2000, "release\n"),
         send(200, read_back),
       ]),
-      client("bob", [send(500, "hold 5\n"), Step { action: :close }]),
+      client("bob", [send(500, "hold 5\n"), hang_up()]),
     ],
     job_queue.drive_controller,
   )
@@ -787,10 +747,7 @@ test "a client that closes its sending side while its hold waits has its whole t
   transcript = play(
     [
       client("ann", [send(100, "hold 10\n" + store_five), send(2000, "release\n")]),
-      client("bob", [
-        send(500, "hold 5\njob reset - -\njob run - -\nrelease\n"),
-        Step { action: :shutdown },
-      ]),
+      client("bob", [send(500, "hold 5\njob reset - -\njob run - -\nrelease\n"), stop_sending()]),
     ],
     job_queue.drive_controller,
   )
@@ -813,10 +770,7 @@ test "whenever a client hangs up, the jobs that run are its earliest, whole and 
   sent = script.first_bytes(max(script.size - 3 * Int(unsent_bytes), 0))
 
   // A reset doesn't wait for the send before it, and `play` expects every step to finish.
-  leave = Step {
-    after_ms: 50 + 400 * Int(leaves_after),
-    action: if resets { :reset } else { :close },
-  }
+  leave = hang_up(50 + 400 * Int(leaves_after), resets)
 
   _ = play([client("bob", [send(100, sent), leave])], () => {
     if tasks.sleep(1s) is :woke { run_slowly(500ms) }
