@@ -2,36 +2,53 @@
 import concurrency_check { Timing }
 import fake_net
 import system { FakeEnv }
-import test_peers { Client }
+import test_peers { Client, send }
 import unix { FakeProcess }
 import server/scenarios { checkpoint, close, send_sigterm, wait, write_bytes }
 import ./model { Model }
-import ./peers { client, hang_up, newcomer, resume_reading, stop_reading, stop_sending }
-import ./samples { expired, five_stored, scan, store_five }
+import ./tests/helpers/peers {
+  client, hang_up, newcomer, resume_reading, stop_reading, stop_sending,
+}
+import ./tests/helpers/samples { expired, five_stored, scan, store_five }
 
-fn with_server(scenario: fn()) {
+pub fn with_server(scenario: fn()) {
   scenarios.run(main, settings: ["--listen", "127.0.0.1:8090"], scenario)
 }
 
 // Sends text on the named connection, which stays open, and returns what arrives within a second.
-fn send(connection: Str, text: Str) -> Text {
+pub fn ask(connection: Str, text: Str) -> Text {
   write_bytes(connection, text, 1s).bytes().utf8_lossy()
+}
+
+// Sends a line, and expects that it's refused with this code and the connection is closed.
+pub fn expect_refusal(connection: Str, text: Str, code: Str) {
+  reply = write_bytes(connection, text, 1s)
+  expect reply.bytes().starts_with("error {code} ") and reply.bytes().utf8_lossy().lines().size == 1
+  expect reply.is_closed()
+}
+
+// Runs the real main beside scripted clients, and returns all that each one received.
+pub fn play_main(clients: [Client], time: Duration = 10s) -> Map<Text, Text> {
+  peers.play(clients, time, () => {
+    env = FakeEnv { arguments: ["--listen", "127.0.0.1:8090"], trusts_arguments: true }
+    with Env = take env, Process = FakeProcess {} { _ = main() }
+  }).heard
 }
 
 test "clients share one controller" with scenarios {
   with_server(() => {
-    expect send("ann", "job reset 01 00\n")
+    expect ask("ann", "job reset 01 00\n")
       == "done job=1 from=reset path=- captured=- end=select_a\n"
-    expect send("bob", "job select_a 00 00\r\n")
+    expect ask("bob", "job select_a 00 00\r\n")
       == "done job=2 from=select_a path=- captured=- end=shift_a\n"
   })
 }
 
 test "a job is told the path from where the last one ended" with scenarios {
   with_server(() => {
-    expect send("ann", "job shift_a 10 00\n")
+    expect ask("ann", "job shift_a 10 00\n")
       == "done job=1 from=reset path=0100 captured=- end=pause_a\n"
-    expect send("bob", "job shift_b - -\n")
+    expect ask("bob", "job shift_b - -\n")
       == "done job=2 from=pause_a path=11101100 captured=- end=shift_b\n"
   })
 }
@@ -40,7 +57,7 @@ test "a client that writes, runs and reads the device gets its sum" with scenari
   with_server(() => {
     // It stores 5 in register A, adds it to B three times, and reads 15, all lowest bit first.
     jobs = "{store_five}job run 000 000\njob shift_b 00000000 00000000\n"
-    expect send("ann", jobs).lines() == [
+    expect ask("ann", jobs).lines() == [
       "done job=1 from=reset path=0100 captured=00000000 end=store_a",
       "done job=2 from=store_a path=10 captured=- end=run",
       "done job=3 from=run path=11100 captured=11110000 end=shift_b",
@@ -50,11 +67,11 @@ test "a client that writes, runs and reads the device gets its sum" with scenari
 
 test "captured bits go only to the client whose job clocked them" with scenarios {
   with_server(() => {
-    expect send("ann", "job shift_a 00000000 11010010\n").contains(" captured=00000000 ")
-    expect send("bob", "job shift_a 000 000\n").contains(" captured=110 ")
-    expect send("ann", "") == ""
-    expect send("ann", "job shift_a 00000 00000\n").contains(" captured=10010 ")
-    expect send("bob", "") == ""
+    expect ask("ann", "job shift_a 00000000 11010010\n").contains(" captured=00000000 ")
+    expect ask("bob", "job shift_a 000 000\n").contains(" captured=110 ")
+    expect ask("ann", "") == ""
+    expect ask("ann", "job shift_a 00000 00000\n").contains(" captured=10010 ")
+    expect ask("bob", "") == ""
   })
 }
 
@@ -64,17 +81,17 @@ test "a refused line closes the connection, and the jobs behind it don't run" wi
     expect reply.bytes()
       == "error length_mismatch MODES and INPUTS need one bit each for every step\n"
     expect reply.is_closed()
-    expect send("bob", "job reset - -\n") == "done job=1 from=reset path=- captured=- end=reset\n"
+    expect ask("bob", "job reset - -\n") == "done job=1 from=reset path=- captured=- end=reset\n"
   })
 }
 
 test "no step of a job runs until all of it has arrived" with scenarios {
   with_server(() => {
-    expect send("ann", "job reset 01 00") == ""
-    expect send("bob", "job reset - -\n") == "done job=1 from=reset path=- captured=- end=reset\n"
+    expect ask("ann", "job reset 01 00") == ""
+    expect ask("bob", "job reset - -\n") == "done job=1 from=reset path=- captured=- end=reset\n"
 
     close("ann")
-    expect send("bob", "job reset - -\n") == "done job=2 from=reset path=- captured=- end=reset\n"
+    expect ask("bob", "job reset - -\n") == "done job=2 from=reset path=- captured=- end=reset\n"
   })
 }
 
@@ -91,20 +108,20 @@ test "a line that's too long is refused after the replies to the jobs before it"
 test "a client is disconnected once it has been silent for a minute" with scenarios {
   unfinished = each("", "job idle 0 0")
   with_server(() => {
-    expect send("ann", "job reset - -\n").starts_with("done job=1 ")
+    expect ask("ann", "job reset - -\n").starts_with("done job=1 ")
     wait(59s)
-    expect send("ann", "job reset - -\n{unfinished}").starts_with("done job=2 ")
+    expect ask("ann", "job reset - -\n{unfinished}").starts_with("done job=2 ")
     expect not write_bytes("ann", "", 59s).is_closed()
 
     last = write_bytes("ann", "", 2s)
     expect last.is_closed() and last.bytes().is_empty()
-    expect send("bob", "job reset - -\n") == "done job=3 from=reset path=- captured=- end=reset\n"
+    expect ask("bob", "job reset - -\n") == "done job=3 from=reset path=- captured=- end=reset\n"
   })
 }
 
 test "a shutdown doesn't wait for an idle client" with scenarios {
   with_server(() => {
-    expect send("ann", "job reset - -\n").starts_with("done job=1 ")
+    expect ask("ann", "job reset - -\n").starts_with("done job=1 ")
     since = checkpoint()
     send_sigterm()
     expect since.exit_codes() == [0]
@@ -115,50 +132,42 @@ test "a shutdown doesn't wait for an idle client" with scenarios {
 
 test "nobody else's job runs inside a hold" with scenarios {
   with_server(() => {
-    expect send("ann", "hold 10\n") == "held state=reset\n"
-    expect send("ann", store_five) == five_stored
-    expect send("bob", "job reset - -\n") == ""
-    expect send("ann", "job run 000 000\n")
-      == "done job=2 from=store_a path=10 captured=- end=run\n"
-    expect send("ann", "job shift_b 00000000 00000000\n")
+    expect ask("ann", "hold 10\n") == "held state=reset\n"
+    expect ask("ann", store_five) == five_stored
+    expect ask("bob", "job reset - -\n") == ""
+    expect ask("ann", "job run 000 000\n") == "done job=2 from=store_a path=10 captured=- end=run\n"
+    expect ask("ann", "job shift_b 00000000 00000000\n")
       == "done job=3 from=run path=11100 captured=11110000 end=shift_b\n"
-    expect send("bob", "") == ""
-    expect send("ann", "release\n") == "released jobs=3\n"
-    expect send("bob", "") == "done job=4 from=shift_b path=1111 captured=- end=reset\n"
+    expect ask("bob", "") == ""
+    expect ask("ann", "release\n") == "released jobs=3\n"
+    expect ask("bob", "") == "done job=4 from=shift_b path=1111 captured=- end=reset\n"
   })
 }
 
 test "jobs and holds go on in their queued order, and a second hold goes to the back"
     with scenarios {
   with_server(() => {
-    expect send("ann", "hold 10\n") == "held state=reset\n"
-    expect send("bob", "job idle - -\n") == ""
-    expect send("cat", "hold 10\n") == ""
-    expect send("dan", "job run - -\n") == ""
-    expect send("ann", "release\nhold 10\n") == "released jobs=0\n"
-    expect send("bob", "") == "done job=1 from=reset path=0 captured=- end=idle\n"
-    expect send("cat", "") == "held state=idle\n"
-    expect send("cat", "job pause_a - -\n")
+    expect ask("ann", "hold 10\n") == "held state=reset\n"
+    expect ask("bob", "job idle - -\n") == ""
+    expect ask("cat", "hold 10\n") == ""
+    expect ask("dan", "job run - -\n") == ""
+    expect ask("ann", "release\nhold 10\n") == "released jobs=0\n"
+    expect ask("bob", "") == "done job=1 from=reset path=0 captured=- end=idle\n"
+    expect ask("cat", "") == "held state=idle\n"
+    expect ask("cat", "job pause_a - -\n")
       == "done job=2 from=idle path=1010 captured=- end=pause_a\n"
-    expect send("cat", "release\n") == "released jobs=1\n"
-    expect send("dan", "") == "done job=3 from=pause_a path=11110 captured=- end=run\n"
-    expect send("ann", "") == "held state=run\n"
+    expect ask("cat", "release\n") == "released jobs=1\n"
+    expect ask("dan", "") == "done job=3 from=pause_a path=11110 captured=- end=run\n"
+    expect ask("ann", "") == "held state=run\n"
   })
-}
-
-// Sends a line, and expects that it's refused with this code and the connection is closed.
-fn expect_refusal(connection: Str, text: Str, code: Str) {
-  reply = write_bytes(connection, text, 1s)
-  expect reply.bytes().starts_with("error {code} ") and reply.bytes().utf8_lossy().lines().size == 1
-  expect reply.is_closed()
 }
 
 test "a hold ends with its connection" with scenarios {
   ending = each("hang up", "unknown_state", "already_held", "bad_request", "too_long")
   with_server(() => {
-    expect send("ann", "hold 600\njob run - -\n")
+    expect ask("ann", "hold 600\njob run - -\n")
       == "held state=reset\ndone job=1 from=reset path=01110 captured=- end=run\n"
-    expect send("bob", "job idle - -\n") == ""
+    expect ask("bob", "job idle - -\n") == ""
     match ending {
       "hang up" => close("ann")
       "unknown_state" => expect_refusal("ann", "job nowhere - -\n", ending)
@@ -174,7 +183,7 @@ test "a hold ends with its connection" with scenarios {
 
 test "other clients' bad requests are refused at once, and leave the hold alone" with scenarios {
   with_server(() => {
-    expect send("ann", "hold 600\n") == "held state=reset\n"
+    expect ask("ann", "hold 600\n") == "held state=reset\n"
     for line in [
       "hold", "hold 0", "hold 601", "hold 0005", "hold +5", "hold 1.5", "hold 5 5", "release now",
     ] {
@@ -183,33 +192,33 @@ test "other clients' bad requests are refused at once, and leave the hold alone"
     }
 
     expect_refusal("bob", "release\n", "not_held")
-    expect send("ann", "release\n") == "released jobs=0\n"
+    expect ask("ann", "release\n") == "released jobs=0\n"
     expect_refusal("ann", "release\n", "not_held")
   })
 }
 
 test "a hold's time counts from its grant, and one that has ended never expires" with scenarios {
   with_server(() => {
-    expect send("ann", "hold 3\n") == "held state=reset\n"
-    expect send("bob", "hold 2\n") == ""
+    expect ask("ann", "hold 3\n") == "held state=reset\n"
+    expect ask("bob", "hold 2\n") == ""
     wait(1.4s)
-    expect send("ann", "release\n") == "released jobs=0\n"
-    expect send("bob", "") == "held state=reset\n"
+    expect ask("ann", "release\n") == "released jobs=0\n"
+    expect ask("bob", "") == "held state=reset\n"
     wait(1s)
-    expect send("bob", "job idle - -\n") == "done job=1 from=reset path=0 captured=- end=idle\n"
-    expect send("bob", "release\n") == "released jobs=1\n"
+    expect ask("bob", "job idle - -\n") == "done job=1 from=reset path=0 captured=- end=idle\n"
+    expect ask("bob", "release\n") == "released jobs=1\n"
     wait(2s)
-    expect send("ann", "job idle - -\n") == "done job=2 from=idle path=- captured=- end=idle\n"
-    expect send("bob", "job idle - -\n") == "done job=3 from=idle path=- captured=- end=idle\n"
+    expect ask("ann", "job idle - -\n") == "done job=2 from=idle path=- captured=- end=idle\n"
+    expect ask("bob", "job idle - -\n") == "done job=3 from=idle path=- captured=- end=idle\n"
   })
 }
 
 test "a second hold isn't ended by the first one's time" with scenarios {
   with_server(() => {
-    expect send("ann", "hold 1\nrelease\nhold 10\n")
+    expect ask("ann", "hold 1\nrelease\nhold 10\n")
       == "held state=reset\nreleased jobs=0\nheld state=reset\n"
     wait(5s)
-    expect send("ann", "release\n") == "released jobs=0\n"
+    expect ask("ann", "release\n") == "released jobs=0\n"
   })
 }
 
@@ -218,53 +227,53 @@ test "a silent holder is disconnected after a minute, and only told if its hold 
   seconds = each(60, 61, 600)
   unfinished = each("", "job idle")
   with_server(() => {
-    expect send("ann", "hold {seconds}\n{unfinished}") == "held state=reset\n"
+    expect ask("ann", "hold {seconds}\n{unfinished}") == "held state=reset\n"
     expect write_bytes("bob", "job idle - -\n", 59s).bytes().is_empty()
 
     last = write_bytes("ann", "", 2s)
     expect last.is_closed()
     expect last.bytes() == if seconds == 60 { expired } else { "" }
-    expect send("bob", "") == "done job=1 from=reset path=0 captured=- end=idle\n"
+    expect ask("bob", "") == "done job=1 from=reset path=0 captured=- end=idle\n"
   })
 }
 
 test "nobody is disconnected for waiting out the longest hold, and then they have their minute"
     with scenarios {
   with_server(() => {
-    expect send("ann", "hold 600\n") == "held state=reset\n"
-    expect send("bob", "job reset - -\njob res") == ""
-    expect send("cat", "hold 100\n") == ""
-    expect send("dan", "hold 100\njob res") == ""
+    expect ask("ann", "hold 600\n") == "held state=reset\n"
+    expect ask("bob", "job reset - -\njob res") == ""
+    expect ask("cat", "hold 100\n") == ""
+    expect ask("dan", "hold 100\njob res") == ""
     for number in 1..=11 {
       wait(50s)
-      expect send("ann", "job reset - -\n").starts_with("done job={number} ")
+      expect ask("ann", "job reset - -\n").starts_with("done job={number} ")
     }
 
     expect write_bytes("ann", "", 50s).bytes() == expired
-    expect send("bob", "").starts_with("done job=12 ")
-    expect send("cat", "") == "held state=reset\n"
+    expect ask("bob", "").starts_with("done job=12 ")
+    expect ask("cat", "") == "held state=reset\n"
     wait(55s)
-    expect send("bob", "et - -\n") == ""
-    expect send("cat", "release\n") == "released jobs=0\n"
-    expect send("dan", "") == "held state=reset\n"
+    expect ask("bob", "et - -\n") == ""
+    expect ask("cat", "release\n") == "released jobs=0\n"
+    expect ask("dan", "") == "held state=reset\n"
     wait(55s)
-    expect send("dan", "et - -\nrelease\n").ends_with("end=reset\nreleased jobs=1\n")
-    expect send("bob", "").starts_with("done job=14 ")
+    expect ask("dan", "et - -\nrelease\n").ends_with("end=reset\nreleased jobs=1\n")
+    expect ask("bob", "").starts_with("done job=14 ")
   })
 }
 
 test "a shutdown ends the hold, runs the waiting jobs and grants no more holds" with scenarios {
   with_server(() => {
-    expect send("ann", "hold 600\n") == "held state=reset\n"
-    expect send("bob", "job idle - -\n") == ""
-    expect send("cat", "hold 10\n") == ""
-    expect send("dan", "job run - -\n") == ""
+    expect ask("ann", "hold 600\n") == "held state=reset\n"
+    expect ask("bob", "job idle - -\n") == ""
+    expect ask("cat", "hold 10\n") == ""
+    expect ask("dan", "job run - -\n") == ""
     since = checkpoint()
     send_sigterm()
     expect since.exit_codes() == [0]
 
-    expect send("bob", "") == "done job=1 from=reset path=0 captured=- end=idle\n"
-    expect send("dan", "") == "done job=2 from=idle path=1110 captured=- end=run\n"
+    expect ask("bob", "") == "done job=1 from=reset path=0 captured=- end=idle\n"
+    expect ask("dan", "") == "done job=2 from=idle path=1110 captured=- end=run\n"
     for name in ["ann", "cat"] {
       last = write_bytes(name, "", 1s)
       expect last.is_closed() and last.bytes().is_empty()
@@ -274,40 +283,40 @@ test "a shutdown ends the hold, runs the waiting jobs and grants no more holds" 
 
 test "a job can continue from where the last one ended" with scenarios {
   with_server(() => {
-    expect send("ann", "job shift_a 0000 1010\n")
+    expect ask("ann", "job shift_a 0000 1010\n")
       == "done job=1 from=reset path=0100 captured=0000 end=shift_a\n"
-    expect send("ann", "job continue 000011 000000\n")
+    expect ask("ann", "job continue 000011 000000\n")
       == "done job=2 from=shift_a path=- captured=0000 end=store_a\n"
-    expect send("ann", "job shift_a 00000000 00000000\n")
+    expect ask("ann", "job shift_a 00000000 00000000\n")
       == "done job=3 from=store_a path=0100 captured=10100000 end=shift_a\n"
   })
 }
 
 test "jobs that continue may be sent ahead, and count in a hold" with scenarios {
   with_server(() => {
-    expect send("ann", "hold 10\n") == "held state=reset\n"
-    expect send("bob", "job idle - -\n") == ""
+    expect ask("ann", "hold 10\n") == "held state=reset\n"
+    expect ask("bob", "job idle - -\n") == ""
     pieces = "job continue 1000 0000\njob continue 0111000000 0000000000\njob continue 0000 0000\n"
-    expect send("ann", "{store_five}{pieces}release\n").lines() == [
+    expect ask("ann", "{store_five}{pieces}release\n").lines() == [
       "done job=1 from=reset path=0100 captured=00000000 end=store_a",
       "done job=2 from=store_a path=- captured=- end=run",
       "done job=3 from=run path=- captured=1111 end=shift_b",
       "done job=4 from=shift_b path=- captured=0000 end=shift_b",
       "released jobs=4",
     ]
-    expect send("bob", "") == "done job=5 from=shift_b path=110 captured=- end=idle\n"
+    expect ask("bob", "") == "done job=5 from=shift_b path=110 captured=- end=idle\n"
   })
 }
 
 test "a hold or a release doesn't change which job was the last" with scenarios {
   with_server(() => {
-    expect send("ann", "job pause_b - -\n")
+    expect ask("ann", "job pause_b - -\n")
       == "done job=1 from=reset path=011010 captured=- end=pause_b\n"
-    expect send("ann", "hold 10\n") == "held state=pause_b\n"
-    expect send("ann", "job continue - -\n")
+    expect ask("ann", "hold 10\n") == "held state=pause_b\n"
+    expect ask("ann", "job continue - -\n")
       == "done job=2 from=pause_b path=- captured=- end=pause_b\n"
-    expect send("ann", "release\n") == "released jobs=1\n"
-    expect send("ann", "job continue 10 01\n")
+    expect ask("ann", "release\n") == "released jobs=1\n"
+    expect ask("ann", "job continue 10 01\n")
       == "done job=3 from=pause_b path=- captured=0 end=shift_b\n"
   })
 }
@@ -316,30 +325,30 @@ test "a job continues from its own client's last end, though another has moved t
     with scenarios {
   holds_first = each(false, true)
   with_server(() => {
-    expect send("ann", "job shift_a 00000000 11111111\n").ends_with(" end=shift_a\n")
-    expect send("bob", "job idle - -\n") == "done job=2 from=shift_a path=110 captured=- end=idle\n"
-    if holds_first { expect send("ann", "hold 10\n") == "held state=idle\n" }
-    expect send("ann", "job continue 0000 0000\n")
+    expect ask("ann", "job shift_a 00000000 11111111\n").ends_with(" end=shift_a\n")
+    expect ask("bob", "job idle - -\n") == "done job=2 from=shift_a path=110 captured=- end=idle\n"
+    if holds_first { expect ask("ann", "hold 10\n") == "held state=idle\n" }
+    expect ask("ann", "job continue 0000 0000\n")
       == "done job=3 from=idle path=100 captured=1111 end=shift_a\n"
   })
 }
 
 test "a new connection has nothing to continue" with scenarios {
   with_server(() => {
-    expect send("ann", "job run - -\n") == "done job=1 from=reset path=01110 captured=- end=run\n"
+    expect ask("ann", "job run - -\n") == "done job=1 from=reset path=01110 captured=- end=run\n"
     close("ann")
     expect_refusal("ann", "job continue 0 0\n", "nothing_to_continue")
-    expect send("bob", "job idle - -\n") == "done job=2 from=run path=1 captured=- end=idle\n"
+    expect ask("bob", "job idle - -\n") == "done job=2 from=run path=1 captured=- end=idle\n"
   })
 }
 
 test "nothing_to_continue doesn't wait for a hold, and ends the client's own" with scenarios {
   with_server(() => {
-    expect send("ann", "hold 600\n") == "held state=reset\n"
+    expect ask("ann", "hold 600\n") == "held state=reset\n"
     expect_refusal("bob", "job continue - -\n", "nothing_to_continue")
-    expect send("cat", "job idle - -\n") == ""
+    expect ask("cat", "job idle - -\n") == ""
     expect_refusal("ann", "job continue 0 0\n", "nothing_to_continue")
-    expect send("cat", "") == "done job=1 from=reset path=0 captured=- end=idle\n"
+    expect ask("cat", "") == "done job=1 from=reset path=0 captured=- end=idle\n"
   })
 }
 
@@ -367,7 +376,7 @@ test "concurrent clients' replies match some sequential order of whole jobs" wit
     pace = Timing { gaps: [0s, 1ms, 150ms] }
     histories = simulate(only: [], () => tasks.map_index(scripts.size, number => {
       scripts[number].map(
-        job => concurrency_check.call(job, pace, line => send("client-{number}", line))
+        job => concurrency_check.call(job, pace, line => ask("client-{number}", line))
       )
     }))
 
@@ -423,19 +432,11 @@ test "tests that race each other inside holds all read back their own sum" with 
   })
 }
 
-// Runs the server beside scripted clients, and returns all that each one received.
-fn play(clients: [Client], time: Duration = 10s) -> Map<Text, Text> {
-  peers.play(clients, time, () => {
-    env = FakeEnv { arguments: ["--listen", "127.0.0.1:8090"], trusts_arguments: true }
-    with Env = take env, Process = FakeProcess {} { _ = main() }
-  }).heard
-}
-
 test "jobs run in the order in which their last bytes arrived" with fake_net {
-  heard = play([
-    client("ann", [test_peers.send(10, "job shift_a 00"), test_peers.send(300, "00 1111\n")]),
-    client("bob", [test_peers.send(200, "job pause_b 0 0\n")]),
-    client("cat", [test_peers.send(100, "job run 0 0\n"), test_peers.send(300, "job idle - -\n")]),
+  heard = play_main([
+    client("ann", [send(10, "job shift_a 00"), send(300, "00 1111\n")]),
+    client("bob", [send(200, "job pause_b 0 0\n")]),
+    client("cat", [send(100, "job run 0 0\n"), send(300, "job idle - -\n")]),
   ])
 
   expect heard.get("cat")
@@ -447,25 +448,25 @@ test "jobs run in the order in which their last bytes arrived" with fake_net {
 
 test "a client that hangs up early has its whole job run, and nobody else gets its bits"
     with fake_net {
-  heard = play([
-    client("ann", [test_peers.send(10, "job shift_a 0000000000 1111111111\n"), hang_up()]),
-    client("bob", [test_peers.send(100, "job shift_a 000 000\n")]),
+  heard = play_main([
+    client("ann", [send(10, "job shift_a 0000000000 1111111111\n"), hang_up()]),
+    client("bob", [send(100, "job shift_a 000 000\n")]),
   ])
 
   expect heard.get("bob") == "done job=2 from=shift_a path=- captured=111 end=shift_a\n"
 }
 
 test "a client that has finished sending still gets every reply" with fake_net {
-  heard = play([client("ann", [test_peers.send(10, scripts[0].join("")), stop_sending()])])
+  heard = play_main([client("ann", [send(10, scripts[0].join("")), stop_sending()])])
 
   var plain = Model {}
   expect heard.get("ann") == plain.answer(scripts[0][0]) + plain.answer(scripts[0][1])
 }
 
 test "a client that stops reading doesn't hold up the others" with fake_net {
-  heard = play([
-    client("ann", [stop_reading(), test_peers.send(10, scan(200_000, "0"))]),
-    client("bob", [test_peers.send(1000, "job shift_a 0 0\n")]),
+  heard = play_main([
+    client("ann", [stop_reading(), send(10, scan(200_000, "0"))]),
+    client("bob", [send(1000, "job shift_a 0 0\n")]),
   ])
 
   expect heard.get("bob") == "done job=2 from=shift_a path=- captured=0 end=shift_a\n"
@@ -474,11 +475,11 @@ test "a client that stops reading doesn't hold up the others" with fake_net {
 // Plays a client that sends a long job and a short one, and reads nothing for this long. Returns
 // what it then receives, and what another client does afterward.
 fn pause_reading(pause: Duration) -> (Text, Text) {
-  heard = play(
+  heard = play_main(
     [
       client("ann", [
         stop_reading(),
-        test_peers.send(10, scan(200_000, "0") + "job idle - -\n"),
+        send(10, scan(200_000, "0") + "job idle - -\n"),
         resume_reading(pause.ms()),
       ]),
       newcomer("bob", 70_000, "job run - -\n"),

@@ -1,7 +1,3 @@
-// Work takes no simulated time, so under the real main a job seldom waits in the queue. These tests
-// serve connections as main does, but can start the controller late or slow it, so that jobs pile
-// up.
-import fake_net
 import sim
 import test_peers { Client, Step, send }
 import unix { FakeProcess }
@@ -11,61 +7,18 @@ import ./controller { Controller }
 import ./job_queue { Jobs }
 import ./machine { State }
 import ./model { Model, request_for, take_turns }
-import ./peers {
+import ./tests/helpers/peers {
   Transcript, client, hang_up, newcomer, read_slowly, resume_reading, stop_reading, stop_sending,
 }
-import ./samples {
+import ./tests/helpers/samples {
   add_up, busy, expired, first_reply, five_stored, held, read_a, replies_for, replies_to, scan,
   store_five, write_a, write_b,
-}
-
-with Jobs = mailbox.new(), Process = FakeProcess {}
-
-fn play(
-  clients: [Client],
-  controller: concurrent fn(),
-  max_connections: Int? = none,
-  time: Duration = 95s,
-) -> Transcript {
-  peers.play(clients, time, () => {
-    _ = listener.serve(
-      "127.0.0.1",
-      8090,
-      listener.Options { ..options(), max_connections },
-      _ => {},
-      connection => handle_connection(edit connection),
-      send_goodbye,
-      background: controller,
-    )
-  })
-}
-
-fn start_after_a_second() {
-  if tasks.sleep(1s) is :woke { job_queue.drive_controller() }
-}
-
-// Stands for a controller whose jobs each take this long.
-fn run_slowly(job_time: Duration) {
-  job_queue.serve((scan_controller, job) => {
-    _ = tasks.sleep(job_time)
-    scan_controller.run(job)
-  })
-}
-
-// Stands for a controller that has so many waiting jobs that the second one's turn never comes.
-fn run_only_one_job() {
-  (ticket, envelope) = mailbox.receive(Jobs) else return
-  :queue(:job(job)) = envelope.message else panic("not a job")
-  var scan_controller = Controller.new()
-  Jobs.reply(ticket, :done(scan_controller.run(job)))
-  _ = tasks.sleep(1h)
 }
 
 data Arrival { rank: u8, start: State, steps: List<u8> }
 type Arrivals = List<Arrival> where 2 <= it.size <= 8
 
-test "jobs that wait together run in the order they were queued" (arrivals: Arrivals)
-    with fake_net {
+test "jobs that wait together run in the order they were queued" (arrivals: Arrivals) with talk {
   // The clients connect in the order of the list, and send in the order of their ranks.
   names = List.filled_by(arrivals.size, at => "client-{at}")
   requests = arrivals.map(arrival => request_for(arrival.start.name, arrival.steps))
@@ -79,7 +32,7 @@ test "jobs that wait together run in the order they were queued" (arrivals: Arri
     == replies_to(order.map(at => (names[at][..], requests[at][..])))
 }
 
-test "clients take turns, however far ahead one has sent" with fake_net {
+test "clients take turns, however far ahead one has sent" with talk {
   clients = [
     client("ann", [send(100, write_a.repeat(50))]),
     client("bob", [send(300, read_a + add_up + read_a)]),
@@ -102,7 +55,7 @@ test "clients take turns, however far ahead one has sent" with fake_net {
     == replies_to(turns + List.filled(47, ("ann", write_a)))
 }
 
-test "a waiting job keeps its turn when its client leaves" with fake_net {
+test "a waiting job keeps its turn when its client leaves" with talk {
   clients = [
     client("ann", [send(100, write_a), hang_up(100, resets: each(false, true))]),
     client("bob", [send(300, read_a)]),
@@ -113,7 +66,7 @@ test "a waiting job keeps its turn when its client leaves" with fake_net {
   expect heard.get("ann") == ""
 }
 
-test "a client that waits over a minute for its turn isn't disconnected" with fake_net {
+test "a client that waits over a minute for its turn isn't disconnected" with talk {
   transcript = play([client("ann", [send(100, write_a)])], () => {
     if tasks.sleep(90s) is :woke { job_queue.drive_controller() }
   })
@@ -121,12 +74,12 @@ test "a client that waits over a minute for its turn isn't disconnected" with fa
   expect transcript.heard == replies_to([("ann", write_a)])
 }
 
-test "a reply doesn't wait for the client's next job to have its turn" with fake_net {
+test "a reply doesn't wait for the client's next job to have its turn" with talk {
   transcript = play([client("ann", [send(100, write_a + add_up), hang_up(1000)])], run_only_one_job)
   expect transcript.heard == replies_to([("ann", write_a)])
 }
 
-test "a hold expires on time though its holder has sent half a line" with fake_net {
+test "a hold expires on time though its holder has sent half a line" with talk {
   transcript = play(
     [
       client("ann", [send(100, "hold 1\n{store_five}job reset")]),
@@ -143,7 +96,7 @@ test "a hold expires on time though its holder has sent half a line" with fake_n
 }
 
 test "a hold expires on time though its holder has stopped reading, and it's told after its replies"
-    with fake_net {
+    with talk {
   long_job = scan(200_000)
   later = each("job reset - -\n", "job continue - -\n", "release\n", "hold 5\n", "nonsense\n")
   transcript = play(
@@ -164,7 +117,7 @@ test "a hold expires on time though its holder has stopped reading, and it's tol
   expect transcript.heard.get("ann") == held + first_reply(long_job) + expired
 }
 
-test "a holder that stops reading for a minute loses a longer hold" with fake_net {
+test "a holder that stops reading for a minute loses a longer hold" with talk {
   long_job = scan(200_000)
   transcript = play(
     [
@@ -178,7 +131,7 @@ test "a holder that stops reading for a minute loses a longer hold" with fake_ne
   expect transcript.heard_at_ms.get("bob") is some(at_ms) and 60_000 <= at_ms <= 62_000
 }
 
-test "a holder that sends without a pause only overstays to finish one job" with fake_net {
+test "a holder that sends without a pause only overstays to finish one job" with talk {
   ending: List<Step> = each([], [stop_sending()])
   transcript = play(
     [
@@ -194,7 +147,7 @@ test "a holder that sends without a pause only overstays to finish one job" with
 }
 
 test "a holder that closes its sending side has its jobs answered, and then the others go on"
-    with fake_net {
+    with talk {
   transcript = play(
     [
       client("ann", [send(100, "hold 600\n" + write_a + add_up), stop_sending()]),
@@ -208,7 +161,7 @@ test "a holder that closes its sending side has its jobs answered, and then the 
   expect transcript.heard_around("bob", 1600)
 }
 
-test "a client that leaves while it waits for a hold keeps nobody waiting" with fake_net {
+test "a client that leaves while it waits for a hold keeps nobody waiting" with talk {
   transcript = play(
     [
       client("ann", [send(100, "hold 600\n"), hang_up(100, resets: each(false, true))]),
@@ -249,7 +202,7 @@ fn Plan.lines(self) -> List<Text> {
   lines
 }
 
-test "any mix of jobs and holds gets the plain model's turns" (plans: Plans) with fake_net {
+test "any mix of jobs and holds gets the plain model's turns" (plans: Plans) with talk {
   scripts = plans.map(plan => plan.lines())
   clients =
     List.filled_by(plans.size, at => client("{at}", [send(100 + 200 * at, scripts[at].join(""))]))
@@ -271,7 +224,7 @@ fn captured_in(replies: [Str]) -> Text {
   fields.join("").replace("-", "")
 }
 
-test "pieces in a hold do what the uncut job does" (start: State, pieces: Pieces) with fake_net {
+test "pieces in a hold do what the uncut job does" (start: State, pieces: Pieces) with talk {
   // The registers are filled first. Afterward, the chain and both registers are read back.
   reading = each("store_a", "store_b")
   setup: List<Text> = [write_a, write_b]
@@ -304,7 +257,7 @@ test "pieces in a hold do what the uncut job does" (start: State, pieces: Pieces
   for at, probe in probes { expect "{replies[cut.size + at]}\n" == plain.answer(probe) }
 }
 
-test "a connection that crashes gives up its hold, granted or not" with fake_net {
+test "a connection that crashes gives up its hold, granted or not" with talk {
   sim.allow_panics(1)
   controller_starts = each(0s, 1s)
   clients = [client("ann", [send(100, "hold 600\n")]), newcomer("bob", 300, "job idle - -\n")]
@@ -337,7 +290,7 @@ test "a connection that crashes gives up its hold, granted or not" with fake_net
 }
 
 test "a full server says that it's busy, runs nothing of that client's, and serves it later"
-    with fake_net {
+    with talk {
   clients = [
     client("ann", [send(10, write_a), send(400, add_up)]),
     client("bob", [send(20, write_b), hang_up(500)]),
@@ -352,7 +305,7 @@ test "a full server says that it's busy, runs nothing of that client's, and serv
   expect transcript.endings.get("cat") is some(end) and end.kind == :ended and end.at_ms < 1000
 }
 
-test "a client that has sent nothing gives up its place in a full server" with fake_net {
+test "a client that has sent nothing gives up its place in a full server" with talk {
   clients = [client("ann", []), newcomer("bob", 6000, write_a)]
 
   transcript = play(clients, job_queue.drive_controller, max_connections: 1)
@@ -362,8 +315,7 @@ test "a client that has sent nothing gives up its place in a full server" with f
   expect transcript.endings.get("ann") is some(end) and end.at_ms < 7000
 }
 
-test "a holder and a client that waits for a hold keep their places in a full server"
-    with fake_net {
+test "a holder and a client that waits for a hold keep their places in a full server" with talk {
   clients = [
     client("ann", [send(100, "hold 30\n"), send(20_000, "release\n")]),
     client("bob", [send(300, "hold 30\n"), send(21_000, "release\n")]),
@@ -377,10 +329,8 @@ test "a holder and a client that waits for a hold keep their places in a full se
 
 const sigterm = FakeSignal { at_ms: 500 }
 
-fn jobs_run() -> Int { Jobs.reply.calls.count(call => call.args.reply is :done(_)) }
-
 test "a shutdown runs and answers the waiting jobs, and queues no more"
-    with fake_net, Signal = sigterm {
+    with talk, Signal = sigterm {
   clients = [
     client("ann", [send(100, write_a.repeat(5))]),
     client("bob", [send(200, read_a), send(500, add_up)]),
@@ -395,7 +345,7 @@ test "a shutdown runs and answers the waiting jobs, and queues no more"
   expect transcript.all_closed_by(1500)
 }
 
-test "a shutdown waits for a client to read a long reply" with fake_net, Signal = sigterm {
+test "a shutdown waits for a client to read a long reply" with talk, Signal = sigterm {
   request = scan(200_000, "10")
   clients = [client("ann", [read_slowly(10_000, every_ms: 100), send(10, request)])]
 
@@ -405,7 +355,7 @@ test "a shutdown waits for a client to read a long reply" with fake_net, Signal 
 }
 
 test "a shutdown that runs out of time still sends the replies to jobs that ran"
-    with fake_net, Signal = sigterm {
+    with talk, Signal = sigterm {
   clients = [client("ann", [send(100, write_a + add_up)]), client("bob", [send(200, read_a)])]
 
   transcript = play(clients, run_only_one_job)
@@ -416,7 +366,7 @@ test "a shutdown that runs out of time still sends the replies to jobs that ran"
 }
 
 test "a shutdown with a long queue starts no job too late to answer it"
-    with fake_net, Signal = sigterm {
+    with talk, Signal = sigterm {
   // The queue holds 5 s of work, and each reply takes half a second to read.
   request = scan(50_000, "10")
   steps = [read_slowly(10_000, every_ms: 100), send(10, request)]
@@ -424,13 +374,12 @@ test "a shutdown with a long queue starts no job too late to answer it"
 
   transcript = play(clients, () => run_slowly(500ms))
   answered = transcript.heard.count((_, heard) => heard.ends_with("\n"))
-  expect answered == jobs_run()
+  expect answered == jobs_run().size
   expect answered == 3  // These start within a second of SIGTERM.
   expect transcript.all_closed_by(sigterm.at_ms + 4000)
 }
 
-test "a shutdown ends a hold at once, whatever its holder is doing"
-    with fake_net, Signal = sigterm {
+test "a shutdown ends a hold at once, whatever its holder is doing" with talk, Signal = sigterm {
   // The hold's time would be up during the shutdown.
   long_job = "job reset {"1".repeat(200_000)} {"0".repeat(200_000)}"
   unfinished = each("", "job idle", long_job)
@@ -449,7 +398,7 @@ test "a shutdown ends a hold at once, whatever its holder is doing"
 }
 
 test "a shutdown doesn't wait for a holder to read, and grants no more holds"
-    with fake_net, Signal = sigterm {
+    with talk, Signal = sigterm {
   long_job = scan(200_000)
   transcript = play(
     [
@@ -471,7 +420,7 @@ test "a shutdown doesn't wait for a holder to read, and grants no more holds"
   expect transcript.all_closed_by(sigterm.at_ms + 4000)
 }
 
-test "a shutdown lets a holder's job finish ahead of the others" with fake_net, Signal = sigterm {
+test "a shutdown lets a holder's job finish ahead of the others" with talk, Signal = sigterm {
   transcript = play(
     [
       client("ann", [send(100, "hold 600\n" + write_a + add_up)]),
@@ -488,7 +437,7 @@ data Load { sent_at: Digit, size: Digit, jobs_ahead: Digit }
 type Loads = List<Load> where 8 <= it.size <= 10  // The simulated server has room for ten.
 
 test "a shutdown answers every job that ran, whatever the load" (loads: Loads, slowness: Digit)
-    with fake_net, Signal = sigterm {
+    with talk, Signal = sigterm {
   // A job takes up to half a second to run, and its reply as long again to read.
   clients = List.filled_by(loads.size, at => {
     requests = scan(1 + 10_000 * Int(loads[at].size)).repeat(1 + Int(loads[at].jobs_ahead) % 3)
@@ -505,11 +454,9 @@ test "a shutdown answers every job that ran, whatever the load" (loads: Loads, s
     answered += heard.lines().size
   }
 
-  expect answered == jobs_run()
+  expect answered == jobs_run().size
   expect transcript.all_closed_by(sigterm.at_ms + 4000)
 }
-
-const no_sigterm = FakeSignal { at_ms: 1h.ms() }  // By default it would come after 100 s.
 
 // Why the server ends a connection: what the client sends before and after its jobs, and its error.
 table Cause  | opening: Str | closing: Str     | error: Refusal {
@@ -539,7 +486,7 @@ test "nothing that a client sends after its connection is ended is carried out, 
   sizes: Sizes,
   reader: Reader,
   late: LateSends,
-) with fake_net, Signal = no_sigterm {
+) with talk, Signal = no_sigterm {
   jobs = sizes.map(size => scan(8 + 8000 * Int(size)))
   reading: List<Step> = match reader {
     :pauses(pause) => [stop_reading(), resume_reading(6000 * Int(pause))]
@@ -560,14 +507,14 @@ test "nothing that a client sends after its connection is ended is carried out, 
   )
 
   // A hold may expire before all of its jobs have run.
-  ran = jobs_run()
+  ran = jobs_run().size
   expect ran == jobs.size or (cause is :overstayed and 1 <= ran < jobs.size)
   reports = replies_for("ann", jobs[..ran].map(job => ("ann", job[..])))
   expect transcript.ends_with_close("ann", cause.replies_around(reports))
 }
 
 test "nothing that a client sends in a shutdown is carried out, or costs a reply"
-    with fake_net, Signal = FakeSignal { at_ms: 5000 } {
+    with talk, Signal = FakeSignal { at_ms: 5000 } {
   job = scan(each(40_000, 60_000))
   cause: Cause? = each(none, :misspelled, :long_line, :overstayed)
   late_ms = 5000 + each(100, 2500, 3200, 3600)
@@ -585,10 +532,10 @@ test "nothing that a client sends in a shutdown is carried out, or costs a reply
 
   report = first_reply(job)
   expect transcript.ends_with_close("ann", cause?.replies_around(report) else report)
-  expect jobs_run() == 1 and transcript.all_closed_by(5000 + 4000)
+  expect jobs_run().size == 1 and transcript.all_closed_by(5000 + 4000)
 }
 
-test "an expired holder may wait for just under a minute, send lines and then read" with fake_net {
+test "an expired holder may wait for just under a minute, send lines and then read" with talk {
   job = scan(each(8, 40_000, 200_000))
   transcript = play(
     [
@@ -611,7 +558,7 @@ fn chatter(every_ms: Int, times: Size) -> List<Step> {
   List.filled(times, send(every_ms, "job reset - -\n"))
 }
 
-test "an ended client that reads is closed at once, and then keeps no newcomer out" with fake_net {
+test "an ended client that reads is closed at once, and then keeps no newcomer out" with talk {
   cause = each(Cause.all)
   job = scan(each(8, 60_000))
   afterward = each([], chatter(500, 10))
@@ -633,7 +580,7 @@ test "an ended client that reads is closed at once, and then keeps no newcomer o
 }
 
 test "an ended client that's still reading may be silent for over a minute"
-    with fake_net, Signal = no_sigterm {
+    with talk, Signal = no_sigterm {
   cause = each(Cause.all)
   job = scan(60_000)
   transcript = play(
@@ -653,7 +600,7 @@ test "an ended client that's still reading may be silent for over a minute"
 }
 
 test "an ended client that has stopped reading has its place for a minute, whatever it sends"
-    with fake_net {
+    with talk {
   job = scan(60_000)
   transcript = play(
     [
@@ -672,7 +619,7 @@ test "an ended client that has stopped reading has its place for a minute, whate
   expect transcript.heard.get("cat") == replies_for("cat", [("ann", job), ("cat", add_up)])
 }
 
-test "an ended client is told why, even if its replies have just filled the buffers" with fake_net {
+test "an ended client is told why, even if its replies have just filled the buffers" with talk {
   job = scan(65_470)
   cause = each(Cause.misspelled, :long_line)
   ending: List<Step> = each([], [stop_sending()])
@@ -690,7 +637,7 @@ test "an ended client is told why, even if its replies have just filled the buff
 }
 
 test "a client that's ended for its silence while it reads loses no reply to a late line"
-    with fake_net, Signal = no_sigterm {
+    with talk, Signal = no_sigterm {
   // The listener allows a client that's still reading 150 s beyond its minute, and no more.
   job = scan(60_000)
   transcript = play(
@@ -709,7 +656,7 @@ test "a client that's ended for its silence while it reads loses no reply to a l
   expect transcript.ends_with_close("ann", first_reply(job))
 }
 
-test "a client that neither sends nor reads loses its place after a minute" with fake_net {
+test "a client that neither sends nor reads loses its place after a minute" with talk {
   job = scan(each(8, 60_000, 200_000))
   transcript = play(
     [client("ann", [stop_reading(), send(0, job)]), newcomer("bob", 62_000, add_up)],
@@ -720,7 +667,7 @@ test "a client that neither sends nor reads loses its place after a minute" with
   expect transcript.heard.get("bob") == replies_for("bob", [("ann", job), ("bob", add_up)])
 }
 
-test "a client that only asks for a hold calls its test off by hanging up" with fake_net {
+test "a client that only asks for a hold calls its test off by hanging up" with talk {
   read_back = "job shift_a 00000000 00000000\n"
   transcript = play(
     [
@@ -742,8 +689,7 @@ test "a client that only asks for a hold calls its test off by hanging up" with 
   expect transcript.heard_around("ann", 2300)
 }
 
-test "a client that closes its sending side while its hold waits has its whole test run"
-    with fake_net {
+test "a client that closes its sending side while its hold waits has its whole test run" with talk {
   transcript = play(
     [
       client("ann", [send(100, "hold 10\n" + store_five), send(2000, "release\n")]),
@@ -764,7 +710,7 @@ test "whenever a client hangs up, the jobs that run are its earliest, whole and 
   unsent_bytes: Digit,
   leaves_after: Digit,
   resets: Bool,
-) with fake_net {
+) with talk {
   lines = plan.lines()
   script = lines.join("")
   sent = script.first_bytes(max(script.size - 3 * Int(unsent_bytes), 0))
@@ -776,9 +722,7 @@ test "whenever a client hangs up, the jobs that run are its earliest, whole and 
     if tasks.sleep(1s) is :woke { run_slowly(500ms) }
   })
 
-  ran = Jobs.reply.calls.filter_map(call => {
-    if call.args.reply is :done(report) { protocol.report_line(report) } else { none }
-  })
+  ran = jobs_run().map(report => protocol.report_line(report))
 
   // This is what would have run if Bob had stayed. Half a line never does.
   replies = take_turns([lines[..sent.count("\n")]], expired)[0]
@@ -787,7 +731,7 @@ test "whenever a client hangs up, the jobs that run are its earliest, whole and 
 }
 
 test "an ended client is cut off after a minute of silence, or four minutes of sending"
-    with fake_net, Signal = no_sigterm {
+    with talk, Signal = no_sigterm {
   (times, cut_off_ms) = each((0, 60_000), (10, 130_000), (34, 240_000))
   transcript = play(
     [client("ann", [send(0, "job idel - -\n")] + chatter(7000, times))],
@@ -797,5 +741,5 @@ test "an ended client is cut off after a minute of silence, or four minutes of s
 
   expect transcript.dropped_at_ms is [at_ms] and cut_off_ms <= at_ms <= cut_off_ms + 1000
   expect transcript.ends_with_close("ann", protocol.refusal_line(:unknown_state))
-  expect jobs_run() == 0
+  expect jobs_run().is_empty()
 }

@@ -1,5 +1,5 @@
 // Requests and replies that many tests share.
-import ./model { Model }
+import ../../model { Model }
 
 pub const store_five = "job shift_a 0000000011 1010000000\n"
 pub const five_stored = "done job=1 from=reset path=0100 captured=00000000 end=store_a\n"
