@@ -119,17 +119,6 @@ test "a client is disconnected once it has been silent for a minute" with scenar
   })
 }
 
-test "a shutdown doesn't wait for an idle client" with scenarios {
-  with_server(() => {
-    expect ask("ann", "job reset - -\n").starts_with("done job=1 ")
-    since = checkpoint()
-    send_sigterm()
-    expect since.exit_codes() == [0]
-    elapsed_ms = checkpoint().at - since.at
-    expect elapsed_ms < 1000
-  })
-}
-
 test "nobody else's job runs inside a hold" with scenarios {
   with_server(() => {
     expect ask("ann", "hold 10\n") == "held state=reset\n"
@@ -259,25 +248,6 @@ test "nobody is disconnected for waiting out the longest hold, and then they hav
     wait(55s)
     expect ask("dan", "et - -\nrelease\n").ends_with("end=reset\nreleased jobs=1\n")
     expect ask("bob", "").starts_with("done job=14 ")
-  })
-}
-
-test "a shutdown ends the hold, runs the waiting jobs and grants no more holds" with scenarios {
-  with_server(() => {
-    expect ask("ann", "hold 600\n") == "held state=reset\n"
-    expect ask("bob", "job idle - -\n") == ""
-    expect ask("cat", "hold 10\n") == ""
-    expect ask("dan", "job run - -\n") == ""
-    since = checkpoint()
-    send_sigterm()
-    expect since.exit_codes() == [0]
-
-    expect ask("bob", "") == "done job=1 from=reset path=0 captured=- end=idle\n"
-    expect ask("dan", "") == "done job=2 from=idle path=1110 captured=- end=run\n"
-    for name in ["ann", "cat"] {
-      last = write_bytes(name, "", 1s)
-      expect last.is_closed() and last.bytes().is_empty()
-    }
   })
 }
 
@@ -503,15 +473,4 @@ test "a client that reads nothing for a minute is disconnected, and its next job
   (ann, bob) = pause_reading(62s)
   expect not ann.contains("\n")
   expect bob.starts_with("done job=2 from=shift_a ")
-}
-
-test "a shutdown doesn't wait for a refused client that has read everything" with scenarios {
-  with_server(() => {
-    expect_refusal("ann", "job idel - -\n", "unknown_state")
-    since = checkpoint()
-    send_sigterm()
-    expect since.exit_codes() == [0]
-    elapsed_ms = checkpoint().at - since.at
-    expect elapsed_ms < 1000
-  })
 }

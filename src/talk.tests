@@ -7,12 +7,13 @@ import ./controller { Controller }
 import ./job_queue { Jobs }
 import ./machine { State }
 import ./model { Model, request_for, take_turns }
+import ./tests/helpers/causes { Cause }
 import ./tests/helpers/peers {
   Transcript, client, hang_up, newcomer, read_slowly, resume_reading, stop_reading, stop_sending,
 }
 import ./tests/helpers/samples {
-  add_up, busy, expired, first_reply, five_stored, held, read_a, replies_for, replies_to, scan,
-  store_five, write_a, write_b,
+  Digit, add_up, busy, expired, first_reply, five_stored, held, read_a, replies_for, replies_to,
+  scan, store_five, write_a, write_b,
 }
 
 data Arrival { rank: u8, start: State, steps: List<u8> }
@@ -327,153 +328,6 @@ test "a holder and a client that waits for a hold keep their places in a full se
   expect heard.get("cat") == busy
 }
 
-const sigterm = FakeSignal { at_ms: 500 }
-
-test "a shutdown runs and answers the waiting jobs, and queues no more"
-    with talk, Signal = sigterm {
-  clients = [
-    client("ann", [send(100, write_a.repeat(5))]),
-    client("bob", [send(200, read_a), send(500, add_up)]),
-    client("cat", [send(300, write_b)]),
-    client("dan", [send(400, "job run 0"), send(300, " 0\n")]),
-  ]
-
-  transcript = play(clients, start_after_a_second)
-  var expected = replies_to([("ann", write_a), ("bob", read_a), ("cat", write_b)])
-  expected["dan"] = ""
-  expect transcript.heard == expected
-  expect transcript.all_closed_by(1500)
-}
-
-test "a shutdown waits for a client to read a long reply" with talk, Signal = sigterm {
-  request = scan(200_000, "10")
-  clients = [client("ann", [read_slowly(10_000, every_ms: 100), send(10, request)])]
-
-  transcript = play(clients, job_queue.drive_controller)
-  expect transcript.heard == replies_to([("ann", request)])
-  expect transcript.endings.get("ann") is some(end) and end.kind == :ended and end.at_ms > 1500
-}
-
-test "a shutdown that runs out of time still sends the replies to jobs that ran"
-    with talk, Signal = sigterm {
-  clients = [client("ann", [send(100, write_a + add_up)]), client("bob", [send(200, read_a)])]
-
-  transcript = play(clients, run_only_one_job)
-  var expected = replies_to([("ann", write_a)])
-  expected["bob"] = ""
-  expect transcript.heard == expected
-  expect transcript.all_closed_by(sigterm.at_ms + 4000)
-}
-
-test "a shutdown with a long queue starts no job too late to answer it"
-    with talk, Signal = sigterm {
-  // The queue holds 5 s of work, and each reply takes half a second to read.
-  request = scan(50_000, "10")
-  steps = [read_slowly(10_000, every_ms: 100), send(10, request)]
-  clients = List.filled_by(10, at => client("client-{at}", steps))
-
-  transcript = play(clients, () => run_slowly(500ms))
-  answered = transcript.heard.count((_, heard) => heard.ends_with("\n"))
-  expect answered == jobs_run().size
-  expect answered == 3  // These start within a second of SIGTERM.
-  expect transcript.all_closed_by(sigterm.at_ms + 4000)
-}
-
-test "a shutdown ends a hold at once, whatever its holder is doing" with talk, Signal = sigterm {
-  // The hold's time would be up during the shutdown.
-  long_job = "job reset {"1".repeat(200_000)} {"0".repeat(200_000)}"
-  unfinished = each("", "job idle", long_job)
-  transcript = play(
-    [
-      client("ann", [send(10, "hold 1\n{unfinished}")]),
-      client("bob", [send(250, "job idle - -\n")]),
-    ],
-    job_queue.drive_controller,
-  )
-
-  expect transcript.heard.get("ann") == held
-  expect transcript.heard.get("bob") == "done job=1 from=reset path=0 captured=- end=idle\n"
-  expect transcript.heard_around("bob", sigterm.at_ms)
-  expect transcript.all_closed_by(sigterm.at_ms + 4000)
-}
-
-test "a shutdown doesn't wait for a holder to read, and grants no more holds"
-    with talk, Signal = sigterm {
-  long_job = scan(200_000)
-  transcript = play(
-    [
-      client("ann", [
-        stop_reading(),
-        send(10, "hold 1\n" + long_job + add_up),
-        resume_reading(2000),
-      ]),
-      client("cat", [send(200, "hold 10\n" + add_up)]),
-      client("bob", [send(300, read_a)]),
-    ],
-    job_queue.drive_controller,
-  )
-
-  var expected = replies_to([("ann", "hold 1\n"), ("ann", long_job), ("bob", read_a)])
-  expected["cat"] = ""
-  expect transcript.heard == expected
-  expect transcript.heard_around("bob", sigterm.at_ms)
-  expect transcript.all_closed_by(sigterm.at_ms + 4000)
-}
-
-test "a shutdown lets a holder's job finish ahead of the others" with talk, Signal = sigterm {
-  transcript = play(
-    [
-      client("ann", [send(100, "hold 600\n" + write_a + add_up)]),
-      client("bob", [send(300, read_a)]),
-    ],
-    () => run_slowly(700ms),
-  )
-
-  expect transcript.heard == replies_to([("ann", "hold 600\n"), ("ann", write_a), ("bob", read_a)])
-}
-
-type Digit = u8 where it <= 9
-data Load { sent_at: Digit, size: Digit, jobs_ahead: Digit }
-type Loads = List<Load> where 8 <= it.size <= 10  // The simulated server has room for ten.
-
-test "a shutdown answers every job that ran, whatever the load" (loads: Loads, slowness: Digit)
-    with talk, Signal = sigterm {
-  // A job takes up to half a second to run, and its reply as long again to read.
-  clients = List.filled_by(loads.size, at => {
-    requests = scan(1 + 10_000 * Int(loads[at].size)).repeat(1 + Int(loads[at].jobs_ahead) % 3)
-    client("client-{at}", [
-      read_slowly(20_000, every_ms: 100),
-      send(50 * Int(loads[at].sent_at), requests),
-    ])
-  })
-
-  transcript = play(clients, () => run_slowly(500ms - 50ms * Int(slowness)))
-  var answered = 0
-  for _, heard in transcript.heard {
-    expect heard.is_empty() or heard.ends_with(" end=shift_a\n")
-    answered += heard.lines().size
-  }
-
-  expect answered == jobs_run().size
-  expect transcript.all_closed_by(sigterm.at_ms + 4000)
-}
-
-// Why the server ends a connection: what the client sends before and after its jobs, and its error.
-table Cause  | opening: Str | closing: Str     | error: Refusal {
-  misspelled | ""           | "job idel - -\n" | :unknown_state
-  long_line  | ""           | "x"              | :too_long
-  held_twice | "hold 600\n" | "hold 5\n"       | :already_held
-  overstayed | "hold 1\n"   | ""               | :hold_expired
-}
-
-fn Cause.lines_around(self, jobs: Str) -> Text {
-  @opening + jobs + @closing.repeat(if self is :long_line { 2_000_100 } else { 1 })
-}
-
-fn Cause.replies_around(self, reports: Str) -> Text {
-  "{if @opening.is_empty() { "" } else { held }}{reports}{protocol.refusal_line(@error)}"
-}
-
 const late_texts: List<Text> = ["job reset - -\n", "release\n", "hold 5\n", "\n", "job re"]
 
 // Both keep to the one-minute limits, which the simulated network applies to each whole write.
@@ -511,28 +365,6 @@ test "nothing that a client sends after its connection is ended is carried out, 
   expect ran == jobs.size or (cause is :overstayed and 1 <= ran < jobs.size)
   reports = replies_for("ann", jobs[..ran].map(job => ("ann", job[..])))
   expect transcript.ends_with_close("ann", cause.replies_around(reports))
-}
-
-test "nothing that a client sends in a shutdown is carried out, or costs a reply"
-    with talk, Signal = FakeSignal { at_ms: 5000 } {
-  job = scan(each(40_000, 60_000))
-  cause: Cause? = each(none, :misspelled, :long_line, :overstayed)
-  late_ms = 5000 + each(100, 2500, 3200, 3600)
-  transcript = play(
-    [
-      client("ann", [
-        stop_reading(),
-        send(0, cause?.lines_around(job) else job),
-        send(late_ms, "job idle - -\n"),
-        resume_reading(20),
-      ]),
-    ],
-    job_queue.drive_controller,
-  )
-
-  report = first_reply(job)
-  expect transcript.ends_with_close("ann", cause?.replies_around(report) else report)
-  expect jobs_run().size == 1 and transcript.all_closed_by(5000 + 4000)
 }
 
 test "an expired holder may wait for just under a minute, send lines and then read" with talk {

@@ -1,6 +1,9 @@
 // Requests and replies that many tests share.
 import ../../model { Model }
 
+// A drawn number that a test scales to a size or a time.
+pub type Digit = u8 where it <= 9
+
 pub const store_five = "job shift_a 0000000011 1010000000\n"
 pub const five_stored = "done job=1 from=reset path=0100 captured=00000000 end=store_a\n"
 
