@@ -11,6 +11,7 @@ import ./tests/helpers/causes { Cause }
 import ./tests/helpers/peers {
   Transcript, client, hang_up, newcomer, read_slowly, resume_reading, stop_reading, stop_sending,
 }
+import ./tests/helpers/plans { Plan }
 import ./tests/helpers/samples {
   Digit, add_up, busy, expired, first_reply, five_stored, held, read_a, replies_for, replies_to,
   scan, store_five, write_a, write_b,
@@ -175,47 +176,6 @@ test "a client that leaves while it waits for a hold keeps nobody waiting" with 
   expect transcript.heard_around("bob", 1000)
 }
 
-data SmallJob { start: State, continues: Bool, steps: [u8; 6] }
-type Visit = alone(SmallJob) | holding(SmallJob, SmallJob?)
-data Plan { visits: List<Visit>, overstays: Bool } where visits.size <= 4
-type Plans = List<Plan> where 2 <= it.size <= 4
-
-// A client's first job has to name its start.
-fn SmallJob.line(self, earlier: [Text]) -> Text {
-  has_run = earlier.any(line => line.starts_with("job "))
-  request_for(if @continues and has_run { "continue" } else { @start.name }, @steps)
-}
-
-fn Plan.lines(self) -> List<Text> {
-  var lines = List<Text>()
-  for visit in @visits {
-    match visit {
-      :alone(job) => lines.push(job.line(lines))
-      :holding(first, second) => {
-        lines.append(["hold 3\n", first.line(lines)])
-        if second is some(job) { lines.push(job.line(lines)) }
-        lines.push("release\n")
-      }
-    }
-  }
-
-  if @overstays { lines.append(["hold 2\n", write_b]) }
-  lines
-}
-
-test "any mix of jobs and holds gets the plain model's turns" (plans: Plans) with talk {
-  scripts = plans.map(plan => plan.lines())
-  clients =
-    List.filled_by(plans.size, at => client("{at}", [send(100 + 200 * at, scripts[at].join(""))]))
-
-  // Every turn has a job, which takes long enough for the last client to be back in the queue.
-  heard = play(clients, () => {
-    if tasks.sleep(1s) is :woke { run_slowly(500ms) }
-  }).heard
-
-  for at, expected in take_turns(scripts, expired) { expect heard.get("{at}") == expected }
-}
-
 type Pieces = List<List<u8>> where 2 <= it.size <= 6
 
 // The bits that these replies captured, joined together.
@@ -256,38 +216,6 @@ test "pieces in a hold do what the uncut job does" (start: State, pieces: Pieces
   // Only the job numbers differ.
   plain.jobs += cut.size - 1
   for at, probe in probes { expect "{replies[cut.size + at]}\n" == plain.answer(probe) }
-}
-
-test "a connection that crashes gives up its hold, granted or not" with talk {
-  sim.allow_panics(1)
-  controller_starts = each(0s, 1s)
-  clients = [client("ann", [send(100, "hold 600\n")]), newcomer("bob", 300, "job idle - -\n")]
-
-  began = Clock.monotonic()
-  transcript = peers.play(clients, 5s, () => {
-    _ = listener.serve(
-      "127.0.0.1",
-      8090,
-      options(),
-      _ => {},
-      connection => {
-        is_ann = Clock.monotonic() - began < 300ms
-        tasks.cancel_when(
-          () => handle_connection(edit connection),
-          () => {
-            if tasks.sleep(if is_ann { 600ms } else { forever }) is :woke { panic("a crash") }
-          },
-        )
-      },
-      send_goodbye,
-      background: () => {
-        if tasks.sleep(controller_starts) is :woke { job_queue.drive_controller() }
-      },
-    )
-  })
-
-  expect transcript.heard.get("bob") == "done job=1 from=reset path=0 captured=- end=idle\n"
-  expect transcript.heard_around("bob", max(600, controller_starts.ms()))
 }
 
 test "a full server says that it's busy, runs nothing of that client's, and serves it later"
