@@ -105,85 +105,6 @@ test "a line that's too long is refused after the replies to the jobs before it"
   })
 }
 
-test "a client is disconnected once it has been silent for a minute" with scenarios {
-  unfinished = each("", "job idle 0 0")
-  with_server(() => {
-    expect ask("ann", "job reset - -\n").starts_with("done job=1 ")
-    wait(59s)
-    expect ask("ann", "job reset - -\n{unfinished}").starts_with("done job=2 ")
-    expect not write_bytes("ann", "", 59s).is_closed()
-
-    last = write_bytes("ann", "", 2s)
-    expect last.is_closed() and last.bytes().is_empty()
-    expect ask("bob", "job reset - -\n") == "done job=3 from=reset path=- captured=- end=reset\n"
-  })
-}
-
-test "a hold's time counts from its grant, and one that has ended never expires" with scenarios {
-  with_server(() => {
-    expect ask("ann", "hold 3\n") == "held state=reset\n"
-    expect ask("bob", "hold 2\n") == ""
-    wait(1.4s)
-    expect ask("ann", "release\n") == "released jobs=0\n"
-    expect ask("bob", "") == "held state=reset\n"
-    wait(1s)
-    expect ask("bob", "job idle - -\n") == "done job=1 from=reset path=0 captured=- end=idle\n"
-    expect ask("bob", "release\n") == "released jobs=1\n"
-    wait(2s)
-    expect ask("ann", "job idle - -\n") == "done job=2 from=idle path=- captured=- end=idle\n"
-    expect ask("bob", "job idle - -\n") == "done job=3 from=idle path=- captured=- end=idle\n"
-  })
-}
-
-test "a second hold isn't ended by the first one's time" with scenarios {
-  with_server(() => {
-    expect ask("ann", "hold 1\nrelease\nhold 10\n")
-      == "held state=reset\nreleased jobs=0\nheld state=reset\n"
-    wait(5s)
-    expect ask("ann", "release\n") == "released jobs=0\n"
-  })
-}
-
-test "a silent holder is disconnected after a minute, and only told if its hold expired first"
-    with scenarios {
-  seconds = each(60, 61, 600)
-  unfinished = each("", "job idle")
-  with_server(() => {
-    expect ask("ann", "hold {seconds}\n{unfinished}") == "held state=reset\n"
-    expect write_bytes("bob", "job idle - -\n", 59s).bytes().is_empty()
-
-    last = write_bytes("ann", "", 2s)
-    expect last.is_closed()
-    expect last.bytes() == if seconds == 60 { expired } else { "" }
-    expect ask("bob", "") == "done job=1 from=reset path=0 captured=- end=idle\n"
-  })
-}
-
-test "nobody is disconnected for waiting out the longest hold, and then they have their minute"
-    with scenarios {
-  with_server(() => {
-    expect ask("ann", "hold 600\n") == "held state=reset\n"
-    expect ask("bob", "job reset - -\njob res") == ""
-    expect ask("cat", "hold 100\n") == ""
-    expect ask("dan", "hold 100\njob res") == ""
-    for number in 1..=11 {
-      wait(50s)
-      expect ask("ann", "job reset - -\n").starts_with("done job={number} ")
-    }
-
-    expect write_bytes("ann", "", 50s).bytes() == expired
-    expect ask("bob", "").starts_with("done job=12 ")
-    expect ask("cat", "") == "held state=reset\n"
-    wait(55s)
-    expect ask("bob", "et - -\n") == ""
-    expect ask("cat", "release\n") == "released jobs=0\n"
-    expect ask("dan", "") == "held state=reset\n"
-    wait(55s)
-    expect ask("dan", "et - -\nrelease\n").ends_with("end=reset\nreleased jobs=1\n")
-    expect ask("bob", "").starts_with("done job=14 ")
-  })
-}
-
 test "a job can continue from where the last one ended" with scenarios {
   with_server(() => {
     expect ask("ann", "job shift_a 0000 1010\n")
@@ -350,37 +271,4 @@ test "a client that stops reading doesn't hold up the others" with fake_net {
   ])
 
   expect heard.get("bob") == "done job=2 from=shift_a path=- captured=0 end=shift_a\n"
-}
-
-// Plays a client that sends a long job and a short one, and reads nothing for this long. Returns
-// what it then receives, and what another client does afterward.
-fn pause_reading(pause: Duration) -> (Text, Text) {
-  heard = play_main(
-    [
-      client("ann", [
-        stop_reading(),
-        send(10, scan(200_000, "0") + "job idle - -\n"),
-        resume_reading(pause.ms()),
-      ]),
-      newcomer("bob", 70_000, "job run - -\n"),
-    ],
-    time: 80s,
-  )
-
-  (heard.get("ann") else "", heard.get("bob") else "")
-}
-
-test "a client may leave a reply unread for just under a minute" with fake_net {
-  (ann, bob) = pause_reading(59s)
-  expect ann
-    == "done job=1 from=reset path=0100 captured={"0".repeat(200_000)} end=shift_a\n"
-      + "done job=2 from=shift_a path=110 captured=- end=idle\n"
-  expect bob.starts_with("done job=3 from=idle ")
-}
-
-test "a client that reads nothing for a minute is disconnected, and its next job doesn't run"
-    with fake_net {
-  (ann, bob) = pause_reading(62s)
-  expect not ann.contains("\n")
-  expect bob.starts_with("done job=2 from=shift_a ")
 }

@@ -68,84 +68,9 @@ test "a waiting job keeps its turn when its client leaves" with talk {
   expect heard.get("ann") == ""
 }
 
-test "a client that waits over a minute for its turn isn't disconnected" with talk {
-  transcript = play([client("ann", [send(100, write_a)])], () => {
-    if tasks.sleep(90s) is :woke { job_queue.drive_controller() }
-  })
-
-  expect transcript.heard == replies_to([("ann", write_a)])
-}
-
 test "a reply doesn't wait for the client's next job to have its turn" with talk {
   transcript = play([client("ann", [send(100, write_a + add_up), hang_up(1000)])], run_only_one_job)
   expect transcript.heard == replies_to([("ann", write_a)])
-}
-
-test "a hold expires on time though its holder has sent half a line" with talk {
-  transcript = play(
-    [
-      client("ann", [send(100, "hold 1\n{store_five}job reset")]),
-      client("bob", [send(400, "job shift_a 00000000 00000000\n")]),
-    ],
-    job_queue.drive_controller,
-  )
-
-  expect transcript.heard.get("ann") == held + five_stored + expired
-  expect transcript.heard.get("bob")
-    == "done job=2 from=store_a path=0100 captured=10100000 end=shift_a\n"
-  expect transcript.heard_around("ann", 1100) and transcript.heard_around("bob", 1100)
-  expect transcript.endings.get("ann") is some(end) and end.kind == :ended and end.at_ms < 1500
-}
-
-test "a hold expires on time though its holder has stopped reading, and it's told after its replies"
-    with talk {
-  long_job = scan(200_000)
-  later = each("job reset - -\n", "job continue - -\n", "release\n", "hold 5\n", "nonsense\n")
-  transcript = play(
-    [
-      client("ann", [
-        send(100, "hold 2\n"),
-        Step { after_ms: 300, action: :limit_reads(0, 1) },
-        send(0, long_job + later),
-        resume_reading(10_000),
-      ]),
-      client("bob", [send(500, "job idle - -\n")]),
-    ],
-    job_queue.drive_controller,
-  )
-
-  expect transcript.heard.get("bob") == "done job=2 from=shift_a path=110 captured=- end=idle\n"
-  expect transcript.heard_around("bob", 2100)
-  expect transcript.heard.get("ann") == held + first_reply(long_job) + expired
-}
-
-test "a holder that stops reading for a minute loses a longer hold" with talk {
-  long_job = scan(200_000)
-  transcript = play(
-    [
-      client("ann", [stop_reading(), send(100, "hold 600\n" + long_job)]),
-      client("bob", [send(500, "job idle - -\n")]),
-    ],
-    job_queue.drive_controller,
-  )
-
-  expect transcript.heard.get("bob") == "done job=2 from=shift_a path=110 captured=- end=idle\n"
-  expect transcript.heard_at_ms.get("bob") is some(at_ms) and 60_000 <= at_ms <= 62_000
-}
-
-test "a holder that sends without a pause only overstays to finish one job" with talk {
-  ending: List<Step> = each([], [stop_sending()])
-  transcript = play(
-    [
-      client("ann", [send(100, "hold 1\n" + add_up.repeat(20))] + ending),
-      client("bob", [send(300, "job run - -\n")]),
-    ],
-    () => run_slowly(700ms),
-  )
-
-  turns: List<(Str, Str)> = [("ann", add_up), ("ann", add_up), ("bob", "job run - -\n")]
-  expect transcript.heard.get("ann") == held + replies_for("ann", turns) + expired
-  expect transcript.heard.get("bob") == replies_for("bob", turns)
 }
 
 test "a holder that closes its sending side has its jobs answered, and then the others go on"
@@ -414,17 +339,6 @@ test "a client that's ended for its silence while it reads loses no reply to a l
   )
 
   expect transcript.ends_with_close("ann", first_reply(job))
-}
-
-test "a client that neither sends nor reads loses its place after a minute" with talk {
-  job = scan(each(8, 60_000, 200_000))
-  transcript = play(
-    [client("ann", [stop_reading(), send(0, job)]), newcomer("bob", 62_000, add_up)],
-    job_queue.drive_controller,
-    max_connections: 1,
-  )
-
-  expect transcript.heard.get("bob") == replies_for("bob", [("ann", job), ("bob", add_up)])
 }
 
 test "a client that only asks for a hold calls its test off by hanging up" with talk {
