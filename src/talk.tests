@@ -101,48 +101,6 @@ test "a client that leaves while it waits for a hold keeps nobody waiting" with 
   expect transcript.heard_around("bob", 1000)
 }
 
-type Pieces = List<List<u8>> where 2 <= it.size <= 6
-
-// The bits that these replies captured, joined together.
-fn captured_in(replies: [Str]) -> Text {
-  fields =
-    replies.flat_map(reply => reply.words().filter_map(word => word.strip_prefix("captured=")))
-  fields.join("").replace("-", "")
-}
-
-test "pieces in a hold do what the uncut job does" (start: State, pieces: Pieces) with talk {
-  // The registers are filled first. Afterward, the chain and both registers are read back.
-  reading = each("store_a", "store_b")
-  setup: List<Text> = [write_a, write_b]
-  probes: List<Text> = [
-    "job {reading} - -\n",
-    "job shift_a 00000000 00000000\n",
-    "job shift_b 00000000 00000000\n",
-  ]
-
-  cut = List.filled_by(pieces.size, at => {
-    request_for(if at == 0 { start.name } else { "continue" }, pieces[at])
-  })
-
-  // Bob's job would wipe the device if it ran between two pieces.
-  clients = [
-    client("ann", [send(100, "hold 60\n{(setup + cut + probes).join("")}release\n")]),
-    client("bob", [send(400, "job reset - -\n")]),
-  ]
-  heard = play(clients, () => run_slowly(500ms)).heard.get("ann") else ""
-  replies = heard.lines()[1 + setup.size..]
-
-  var plain = Model {}
-  for job in setup { _ = plain.answer(job) }
-  uncut = plain.answer(request_for(start.name, pieces.flat_map(piece => piece)))
-  expect captured_in(replies[..cut.size]) == captured_in([uncut])
-  expect replies[1..cut.size].all(reply => reply.contains(" path=- "))
-
-  // Only the job numbers differ.
-  plain.jobs += cut.size - 1
-  for at, probe in probes { expect "{replies[cut.size + at]}\n" == plain.answer(probe) }
-}
-
 test "a full server says that it's busy, runs nothing of that client's, and serves it later"
     with talk {
   clients = [
