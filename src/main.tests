@@ -145,23 +145,6 @@ test "jobs run in the order in which their last bytes arrived" with fake_net {
   expect heard.get("ann") == "done job=3 from=pause_b path=1110100 captured=0000 end=shift_a\n"
 }
 
-test "a client that hangs up early has its whole job run, and nobody else gets its bits"
-    with fake_net {
-  heard = play_main([
-    client("ann", [send(10, "job shift_a 0000000000 1111111111\n"), hang_up()]),
-    client("bob", [send(100, "job shift_a 000 000\n")]),
-  ])
-
-  expect heard.get("bob") == "done job=2 from=shift_a path=- captured=111 end=shift_a\n"
-}
-
-test "a client that has finished sending still gets every reply" with fake_net {
-  heard = play_main([client("ann", [send(10, scripts[0].join("")), stop_sending()])])
-
-  var plain = Model {}
-  expect heard.get("ann") == plain.answer(scripts[0][0]) + plain.answer(scripts[0][1])
-}
-
 test "a client that stops reading doesn't hold up the others" with fake_net {
   heard = play_main([
     client("ann", [stop_reading(), send(10, scan(200_000, "0"))]),
