@@ -16,8 +16,8 @@ pub fn ask(connection: Str, text: Str) -> Text {
 }
 
 // Sends a line, and expects that it's refused with this code and the connection is closed.
-pub fn expect_refusal(connection: Str, text: Str, code: Str) {
-  reply = write_bytes(connection, text, 1s)
+pub fn expect_refusal(connection: Str, line: [u8], code: Str) {
+  reply = write_bytes(connection, line, 1s)
   expect reply.bytes().starts_with("error {code} ") and reply.bytes().utf8_lossy().lines().size == 1
   expect reply.is_closed()
 }

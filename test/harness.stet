@@ -6,15 +6,20 @@ import unix
 
 pub fn port() -> net.Port { settings.port("PORT") else panic("PORT isn't set") }
 
+pub fn command(arguments: List<Text>) -> exec.Command {
+  exec.any_program(Env.get("PROGRAM") else panic("PROGRAM isn't set"), arguments)
+}
+
+pub fn listen_flag() -> List<Text> { ["--listen", "127.0.0.1:{port()}"] }
+
 // Starts the server, and waits until it listens.
 pub fn start(
   limits: List<exec.ResourceLimit> = [],
   variables: List<exec.EnvVar> = [],
 ) -> exec.Child {
-  program = Env.get("PROGRAM") else panic("PROGRAM isn't set")
-  command = exec.any_program(program, ["--listen", "127.0.0.1:{port()}"])
   options = exec.Start { output: :pipe, error: :inherit, limits, settings: variables }
-  :started(server) = exec.start(command, options) else panic("the server didn't start")
+  :started(server) =
+    exec.start(command(listen_flag()), options) else panic("the server didn't start")
   if Exec.stream(server, :output)?.next() is none { panic("the server didn't start") }
   server
 }
@@ -47,6 +52,18 @@ pub fn ask(connection: net.Conn, line: Str) -> Text {
   }
 
   received.utf8_lossy()
+}
+
+// Reads to the end, which has to be an ordinary close.
+pub fn read_all(connection: net.Conn) -> Text {
+  var received = List<u8>()
+  loop {
+    match Net.read(connection, edit received, 1 << 20) {
+      :ok(_) => {}
+      :closed => return received.utf8_lossy()
+      else => panic("the connection was reset after {received.size} bytes")
+    }
+  }
 }
 
 // Connects clients that each run one job, until one is told `busy`. Returns the others.

@@ -3,7 +3,7 @@
 import exec
 import net
 import tasks
-import ./harness { ask, connect }
+import ./harness { ask, connect, read_all }
 
 const held = "held state=reset\n"
 const expired = "error hold_expired the hold's time is up, so no more of its jobs run\n"
@@ -18,18 +18,6 @@ fn scan(steps: Size, start: Str = "shift_a") -> Text {
 // The reply to a scan that's the server's first job.
 fn scanned(steps: Size) -> Text {
   "done job=1 from=reset path=0100 captured=00000000{"1".repeat(steps - 8)} end=shift_a\n"
-}
-
-// Reads to the end, which has to be an ordinary close.
-fn read_all(connection: net.Conn) -> Text {
-  var received = List<u8>()
-  loop {
-    match Net.read(connection, edit received, 1 << 20) {
-      :ok(_) => {}
-      :closed => return received.utf8_lossy()
-      else => panic("the connection was reset after {received.size} bytes")
-    }
-  }
 }
 
 // Sends `late` after a pause, and only then reads.

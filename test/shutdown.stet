@@ -1,4 +1,5 @@
-// Stops the built server while thirty clients are sending it long jobs back to back.
+// Stops the built server while thirty clients are sending it long jobs back to back, and while one
+// has left its reply unread.
 import net
 import tasks
 import ./harness
@@ -27,7 +28,7 @@ fn flood(client: Int) -> List<Text> {
   received.utf8_lossy().lines().map(line => copy line)
 }
 
-fn main() {
+fn stop_in_flood() {
   server = harness.start()
   (replies, time_to_stop) = tasks.all(
     () => tasks.map_index(clients, client => flood(client)),
@@ -45,4 +46,24 @@ fn main() {
   if numbers.sorted() != List.filled_by(numbers.size, at => at + 1) {
     panic("a job ran, and its client got no reply")
   }
+}
+
+// Ann's system has her reply, so the server doesn't wait for her to read it.
+fn stop_with_reply_unread() {
+  server = harness.start()
+  ann = harness.connect()
+  ann.add("job idle - -\n".bytes)
+  _ = tasks.sleep(500ms)
+  time_to_stop = harness.time_to_stop(server)
+  if time_to_stop > 1s { panic("the server took {time_to_stop} to stop") }
+
+  received = harness.read_all(ann)
+  if received != "done job=1 from=reset path=0 captured=- end=idle\n" {
+    panic("Ann got {received}")
+  }
+}
+
+fn main() {
+  stop_in_flood()
+  stop_with_reply_unread()
 }

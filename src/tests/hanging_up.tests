@@ -131,3 +131,19 @@ test "a client that closes its sending side while its hold waits has its whole t
     + "released jobs=2\n"
   expect transcript.ends_with_close("bob", expected)
 }
+
+test "a holder that closes its sending side after half a line is closed, and its hold ends"
+    with talk {
+  transcript = play(
+    [
+      client("ann", [send(100, "hold 600\njob run - -\njob reset - -"), stop_sending()]),
+      client("bob", [send(1000, "job idle - -\n")]),
+    ],
+    job_queue.drive_controller,
+  )
+
+  expected = held + "done job=1 from=reset path=01110 captured=- end=run\n"
+  expect transcript.ends_with_close("ann", expected)
+  expect transcript.heard.get("bob") == "done job=2 from=run path=1 captured=- end=idle\n"
+  expect transcript.heard_around("bob", 1000)
+}

@@ -1,7 +1,7 @@
 // What a job does on the shared controller, and what its client is told.
 import server/scenarios
 import /src/main { ask, with_server }
-import ./helpers/samples { store_five }
+import ./helpers/samples { five_stored, held, store_five }
 
 test "clients share one controller" with scenarios {
   with_server(() => {
@@ -40,5 +40,17 @@ test "captured bits go only to the client whose job clocked them" with scenarios
     expect ask("ann", "") == ""
     expect ask("ann", "job shift_a 00000 00000\n").contains(" captured=10010 ")
     expect ask("bob", "") == ""
+  })
+}
+
+test "an inserted path stores, even in a hold" with scenarios {
+  read_back = "job shift_a 00000000 00000000\n"
+  with_server(() => {
+    expect ask("ann", "hold 10\n" + store_five) == held + five_stored
+    expect ask("ann", read_back)
+      == "done job=2 from=store_a path=0100 captured=10100000 end=shift_a\n"
+    expect ask("ann", "job run - -\n") == "done job=3 from=shift_a path=1110 captured=- end=run\n"
+    expect ask("ann", read_back) == "done job=4 from=run path=1100 captured=00000000 end=shift_a\n"
+    expect ask("ann", "release\n") == "released jobs=4\n"
   })
 }
