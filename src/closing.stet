@@ -1,18 +1,49 @@
-// Keeps a connection open while its client may still be reading. Input that reaches a closed socket
-// resets the connection, and that discards the replies which are still on their way.
-//
-// First `Delivery.finish` keeps the connection in its place, until the client's system has the
-// replies. Then the listener closes its sending side, frees the place, and waits for `close_wait`.
+// How a connection ends. Input that reaches a closed socket resets the connection, and that
+// discards the replies which are still on their way. So when the server ends one, it takes these
+// steps:
+// 1. `refuse` sends the error, if there is one.
+// 2. `Delivery.finish` keeps the connection in its place, until the client's system has the
+//    replies.
+// 3. The listener closes its sending side, frees the place, and discards input for `close_wait`.
 import net
 import tasks
 import unix
-import server/listener
-import ./job_queue
+import server/listener { Connection }
+import ./protocol { Refusal }
 
 // How long a client may be silent, or leave a reply unread. The listener's own limits are the same.
 const patience = 1m
 
-pub const time_to_stop = job_queue.time_for_last_jobs + 3s  // The rest is for their replies.
+// The stages of a shutdown, each counted from SIGTERM.
+pub const time_for_last_jobs = 1s  // A job that started later might have no time for its reply.
+const time_to_close = 3.7s  // Any connection that's still open is closed.
+const time_to_stop = 4s  // The process is gone. A full server was measured to exit within 0.3 s.
+
+// The listener closes connections 0.6 s before its timeout, to leave time for last messages. We
+// have none to send, so it doesn't use that time.
+pub const shutdown_timeout = time_to_close + 600ms
+
+// A refusal closes the connection. The client may be speaking some other protocol, or its next jobs
+// may rely on the one that didn't run.
+pub fn refuse(edit connection: Connection, edit delivery: Delivery, refusal: Refusal) {
+  line = protocol.refusal_line(refusal)
+  connection.send(line)
+  connection.flush()
+  connection.mark_idle()  // A shutdown would otherwise reset the connection.
+
+  // The client has a new minute, as it does after any reply. The error itself was only just sent,
+  // so waiting for that too would delay every client's close.
+  delivery.changed_at = Clock.monotonic()
+  delivery.finish(spare_bytes: line.size)
+}
+
+// The listener calls this whenever a connection ends, unless handle_connection returned normally.
+pub fn send_goodbye(socket: net.Conn, reason: listener.EndReason) {
+  match reason {
+    :full => _ = Net.write(socket, protocol.refusal_line(:busy))
+    :too_long | :draining | :idle | :stopped(_) | :closed | :aborted => {}
+  }
+}
 
 // How much of what was sent on a socket hasn't reached the client's system, and when that last
 // changed. The system doesn't announce a delivery, so it has to be asked now and then.
@@ -37,8 +68,9 @@ pub fn Delivery.watch(edit self) {
 }
 
 // Discards the client's input until only `spare_bytes` are left, or it has stopped reading for a
-// minute. The listener's own wait won't do for that, since it goes by silence and yields to
-// newcomers. It does in a shutdown, which has no newcomers and is over long before the minute.
+// minute. The listener's wait in step 3 isn't enough, since it ends early if the client is silent
+// for a minute or a newcomer needs the room. Neither can happen in the few seconds of a shutdown,
+// so then this returns at once and leaves the waiting to the listener.
 pub fn Delivery.finish(edit self, spare_bytes: Size = 0) {
   claim never uses Net.write
 

@@ -4,6 +4,7 @@ import net { Signal }
 import tasks
 import server/listener
 import server/mailbox
+import ./closing
 import ./controller { Controller, Job, Report }
 import ./machine { State }
 import ./protocol { Refusal, Reply, Request }
@@ -19,10 +20,6 @@ pub type Answer =
   | stopping
 
 pub shared port Jobs = mailbox.Mailbox<Envelope, Answer>
-
-// How long after SIGTERM a waiting job may still start. A job that started at the very end of a
-// shutdown would have no time left for its reply.
-pub const time_for_last_jobs = 1s
 
 pub fn drive_controller() {
   serve((scan_controller, job) => {
@@ -47,7 +44,9 @@ pub fn serve(run: fn(edit Controller, Job) -> Report) {
       }
     },
     () => {
-      if Signal.wait_for_term() is :stop { tasks.limit_waits(time_for_last_jobs, stop_holds) }
+      if Signal.wait_for_term() is :stop {
+        tasks.limit_waits(closing.time_for_last_jobs, stop_holds)
+      }
     },
   )
 

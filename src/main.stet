@@ -9,6 +9,7 @@ import net
 import tasks
 import server/listener
 import server/mailbox
+import ./closing
 import ./controller { Controller }
 import ./job_queue { Jobs }
 import ./talk
@@ -34,7 +35,7 @@ fn main() {
       talk.options(),
       port => Console.line("listening on {address.line_with_port(port)}"),
       connection => talk.handle_connection(edit connection),
-      talk.send_goodbye,
+      closing.send_goodbye,
       background: job_queue.drive_controller,
     )
     if not has_listened { tasks.quit(1) }

@@ -28,7 +28,7 @@ pub fn play(
       listener.Options { ..options(), max_connections },
       _ => {},
       connection => handle_connection(edit connection),
-      send_goodbye,
+      closing.send_goodbye,
       background: controller,
     )
   })

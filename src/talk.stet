@@ -1,5 +1,4 @@
 // Handles one connection: it reads each request, queues it, and sends back its reply.
-import net
 import tasks
 import server/listener { Connection }
 import ./closing { Delivery }
@@ -9,11 +8,9 @@ import ./protocol { Refusal, max_line_size }
 
 pub fn options() -> listener.Options {
   listener.Options {
-    // The listener closes every connection 0.6 s before this, to leave time for last messages. We
-    // have none to send, and a full server was measured to exit within 0.3 s.
-    shutdown_timeout: closing.time_to_stop + 300ms,
+    shutdown_timeout: closing.shutdown_timeout,
     close_wait: closing.close_wait(),
-    files_per_connection: 0,
+    files_per_connection: 0,  // It opens none besides its socket. The default would cost places.
     memory_per_connection: 5 * max_line_size,  // The largest job was measured at about 10 MB.
     limits: tasks.Limits { cpu: :per_slice(10s), memory: (1 << 20) + 16 * max_line_size },
   }
@@ -100,24 +97,11 @@ pub fn handle_connection(edit connection: Connection) {
     watched => watched.watch(),
   ) catch failure {
     match failure {
-      Refusal(refusal) => refuse(edit connection, refusal)
+      Refusal(refusal) => closing.refuse(edit connection, edit delivery, refusal)
       listener.EndReason(:idle) => delivery.finish()
       listener.EndReason(reason) => fail reason
     }
   }
-}
-
-// A refusal closes the connection. The client may be speaking some other protocol, or its next jobs
-// may rely on the one that didn't run.
-fn refuse(edit connection: Connection, refusal: Refusal) {
-  line = protocol.refusal_line(refusal)
-  connection.send(line)
-  connection.flush()
-  connection.mark_idle()  // A shutdown would otherwise reset the connection.
-
-  // The error itself was only just sent. Waiting for it too would delay every client's close.
-  var delivery = Delivery.new(connection.socket)
-  delivery.finish(spare_bytes: line.size)
 }
 
 fn answer_requests(edit connection: Connection) {
@@ -168,12 +152,4 @@ fn next_line(edit connection: Connection, hold: Hold?) -> List<u8>? {
   }
 
   if own.has_expired() { none } else { line }
-}
-
-// The listener calls this whenever a connection ends, unless handle_connection returned normally.
-pub fn send_goodbye(socket: net.Conn, reason: listener.EndReason) {
-  match reason {
-    :full => _ = Net.write(socket, protocol.refusal_line(:busy))
-    :too_long | :draining | :idle | :stopped(_) | :closed | :aborted => {}
-  }
 }

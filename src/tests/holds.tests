@@ -4,6 +4,7 @@ import tasks
 import test_peers { send }
 import server/listener
 import server/scenarios { close, write_bytes }
+import /src/closing
 import /src/job_queue
 import /src/main { ask, expect_refusal, with_server }
 import /src/model { take_turns }
@@ -100,7 +101,7 @@ test "a connection that crashes gives up its hold, granted or not" with talk {
           },
         )
       },
-      talk.send_goodbye,
+      closing.send_goodbye,
       background: () => {
         if tasks.sleep(controller_starts) is :woke { job_queue.drive_controller() }
       },
