@@ -111,7 +111,7 @@ fn ask(take message: Message) -> Answer {
 // A client's hold, from when it's asked for. However the connection ends, that gives it up.
 pub unique type Hold { pub readonly id: HoldId, ends: MonotonicTime? = none } cleanup give_up(id)
 
-pub fn Hold.has_expired(self) -> Bool { @ends is some(ends) and ends <= Clock.monotonic() }
+pub fn has_expired(hold: Hold?) -> Bool { hold?.ends is some(ends) and ends <= Clock.monotonic() }
 
 // This doesn't use `ask`, since it may run at any point, and `submit` couldn't count those calls.
 fn give_up(id: HoldId) {

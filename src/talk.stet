@@ -2,7 +2,7 @@
 import tasks
 import server/listener { Connection }
 import ./closing { Delivery }
-import ./job_queue { Hold }
+import ./job_queue { Hold, has_expired }
 import ./machine { State }
 import ./protocol { Refusal, max_line_size }
 
@@ -25,9 +25,9 @@ spec fn is_last_end(end: State?) -> Bool {
 }
 
 pub fn handle_connection(edit connection: Connection) {
-  // A request is queued only for the line that was just read, once, and never during a shutdown.
+  // A request is queued only for the line that was just read.
   claim before job_queue.submit(_, request) {
-    last next_line(_, _) returned some(line) and any end: State? {
+    last next_input(_, _) returned :line(line) and any end: State? {
       is_last_end(end) and protocol.parse_request(line, end) returns asked and asked == request
     }
   }
@@ -35,35 +35,38 @@ pub fn handle_connection(edit connection: Connection) {
   // A connection that has run no job never queues a `continue`.
   claim before job_queue.submit(_, _) {
     job_queue.submit returned :done(_)
-      or (last next_line(_, _) returned some(line) and line.word_list().get(1) != "continue")
+      or (last next_input(_, _) returned :line(line) and line.word_list().get(1) != "continue")
   }
 
-  // A line is only queued if every earlier one was carried out, however the client has left.
-  claim before job_queue.submit(_, _) { job_queue.submit.calls.size + 1 == next_line.calls.size }
+  // A line is queued once, and only if every earlier one was queued.
+  claim before job_queue.submit(_, _) { job_queue.submit.calls.size + 1 == next_input.calls.size }
 
+  // Each of those earlier lines was also carried out, however the client has left.
   claim before job_queue.submit(_, _) { job_queue.submit never failed _ }
 
+  // Nothing is queued during a shutdown.
   claim before job_queue.submit(_, _) { last listener.is_draining() returned false }
 
-  // Each line is answered before the next is read, with its own reply or its own refusal.
-  claim before next_line(_, _) { Connection.send.calls.size == next_line.calls.size }
+  // Each line is answered before the next is read.
+  claim before next_input(_, _) { Connection.send.calls.size == next_input.calls.size }
 
+  // What's sent is that line's own reply or its own refusal.
   claim before Connection.send(_, sent) {
-    if job_queue.submit.calls.size == next_line.calls.size {
+    if job_queue.submit.calls.size == next_input.calls.size {
       (last job_queue.submit(_, _) returned reply and sent == protocol.reply_line(reply).bytes)
         or any job_queue.submit(_, _) failed Refusal(refusal) {
           sent == protocol.refusal_line(refusal).bytes
         }
-    } else if next_line failed listener.EndReason(:too_long) {
-      sent == protocol.refusal_line(:too_long).bytes
     } else {
-      last next_line(_, _) returned read and match read {
-        some(line) => any end: State? {
+      last next_input(_, _) returned input and match input {
+        :line(line) => any end: State? {
           is_last_end(end)
             and protocol.parse_request(line, end) fails refusal
             and sent == protocol.refusal_line(refusal).bytes
         }
-        none => sent == protocol.refusal_line(:hold_expired).bytes
+        :too_long => sent == protocol.refusal_line(:too_long).bytes
+        :expiry => sent == protocol.refusal_line(:hold_expired).bytes
+        :silence => false
       }
     }
   }
@@ -72,11 +75,11 @@ pub fn handle_connection(edit connection: Connection) {
   claim after job_queue.submit(_, _) returned _ { Connection.send called }
 
   // Input is only discarded once the last request has been read.
-  claim before next_line(_, _) { Delivery.finish never called }
+  claim before next_input(_, _) { Delivery.finish never called }
 
   // Nothing else reads or writes the connection, so no line is skipped and no reply is made up.
   claim never uses network except [
-    next_line,
+    next_input,
     Connection.send,
     Connection.flush,
     Delivery.watch,
@@ -89,7 +92,8 @@ pub fn handle_connection(edit connection: Connection) {
     after Connection.send(_, _) returned _ { Connection.flush returned _ }
   }
 
-  // Any hold is over once `answer_requests` has failed, so nobody waits for this client to read.
+  // `delivery` follows the client's reading for as long as its requests are answered. Any hold is
+  // over once `answer_requests` has failed, so nobody waits for this client to read.
   var delivery = Delivery.new(connection.socket)
   tasks.cancel_when_with(
     edit delivery,
@@ -111,13 +115,18 @@ fn answer_requests(edit connection: Connection) {
     invariant is_last_end(last_end)
 
     connection.mark_idle()  // A shutdown doesn't wait for a connection that is between jobs.
-    line = next_line(edit connection, hold) catch :too_long { fail Refusal.too_long }
+    line = match take next_input(edit connection, hold) {
+      :too_long => fail Refusal.too_long
+      :silence => fail listener.EndReason.idle
 
-    // The time for shutting down is kept for the jobs that are already queued, and their replies.
-    // A client that sends back to back is never between jobs, so the listener wouldn't stop it.
-    if listener.is_draining() { fail listener.EndReason.draining }
+      // The time for shutting down is kept for the jobs that are already queued, and their replies.
+      // A client that sends back to back is never between jobs, so the listener wouldn't stop it.
+      _ if listener.is_draining() => fail listener.EndReason.draining
+      :expiry => fail Refusal.hold_expired
+      :line(line) => line
+    }
 
-    request = protocol.parse_request(line else fail Refusal.hold_expired, last_end)
+    request = protocol.parse_request(line, last_end)
     reply = job_queue.submit(edit hold, request)
     if reply is :done(report) { last_end = report.end }
     connection.send(protocol.reply_line(reply))
@@ -125,8 +134,11 @@ fn answer_requests(edit connection: Connection) {
   }
 }
 
-// Returns none once the client's hold has expired, even if it has sent more.
-fn next_line(edit connection: Connection, hold: Hold?) -> List<u8>? {
+// What comes of waiting for a client's next line, unless the connection ends first.
+type Input = line(List<u8>) | too_long | silence | expiry
+
+// Once the client's hold has expired, that outranks whatever it has sent.
+fn next_input(edit connection: Connection, hold: Hold?) -> Input {
   // At most one line is read, and it's returned as it is, unless the hold has expired.
   claim never uses network except [Connection.read_line, Connection.read_line_or]
   claim Connection.read_line_or.calls.size <= 1
@@ -137,19 +149,33 @@ fn next_line(edit connection: Connection, hold: Hold?) -> List<u8>? {
   claim before Connection.read_line_or(_, _, _, _) { Connection.read_line never called }
   claim if succeeds {
     match result {
-      some(line) => (last Connection.read_line(_, _) returned read and read == line)
+      :line(line) => (last Connection.read_line(_, _) returned read and read == line)
         or (last Connection.read_line_or(_, _, _, _) returned some(read) and read == line)
-      none => hold is not none
+      :too_long => Connection.read_line failed :too_long or Connection.read_line_or failed :too_long
+      :silence => Connection.read_line failed :idle or Connection.read_line_or failed :idle
+      :expiry => hold is not none
     }
   }
 
-  some(own) = hold else return connection.read_line(max_line_size)
-  if own.has_expired() { return none }
-  line = connection.read_line_or(max_line_size, own.id, () => own.has_expired()) catch reason {
-    // A hold of 60 s expires just before its silent holder's minute is over.
-    if own.has_expired() and reason is :idle | :too_long { return none }
-    fail reason
-  }
+  // If the client has finished sending, a read would end the connection before it was told.
+  if has_expired(hold) { return :expiry }
+  input = read_input(edit connection, hold)
 
-  if own.has_expired() { none } else { line }
+  // This goes for silence too, since a hold of 60 s expires just before its holder's minute is
+  // over.
+  if has_expired(hold) { :expiry } else { input }
+}
+
+fn read_input(edit connection: Connection, hold: Hold?) -> Input {
+  {
+    some(own) = hold else return :line(connection.read_line(max_line_size))
+    line = connection.read_line_or(max_line_size, own.id, () => has_expired(hold))
+    :line(line else return :expiry)
+  } catch reason {
+    match reason {
+      :too_long => :too_long
+      :idle => :silence
+      else => fail reason
+    }
+  }
 }
