@@ -128,7 +128,7 @@ fn give_up(id: HoldId) {
 pub fn submit(edit hold: Hold?, take request: Request) -> Reply {
   spec held = (old hold)?.id
 
-  // A request is queued once, as it is. A holder's job never goes into the line, where it could
+  // A request is queued once, as it is. A holder's job never goes into the queue, where it could
   // run after somebody else's.
   claim ask.calls.size <= 1
   claim before ask(message) {

@@ -6,7 +6,7 @@ import ./protocol { Seconds }
 // No two holds have the same id. It's also the key that wakes the holder when its time is up.
 pub type HoldId = tasks.Notify
 
-// What waits in line.
+// What waits in the queue.
 pub type Turn = job(Job) | hold(HoldId, Seconds)
 
 pub type Message =
@@ -22,16 +22,17 @@ pub type Decision =
   | expired
   | stopping
 
-data Hold { id: HoldId, ends: MonotonicTime, jobs: Size = 0 }
+// The hold that has the controller.
+data GrantedHold { id: HoldId, ends: MonotonicTime, jobs: Size = 0 }
 
-fn Hold.admits(self, id: HoldId, queued_at: MonotonicTime) -> Bool {
+fn GrantedHold.admits(self, id: HoldId, queued_at: MonotonicTime) -> Bool {
   @id == id and queued_at < @ends
 }
 
 // `Caller` says whom to answer.
 pub type Turns<Caller: Copy> {
-  line: Deque<(Caller, Turn)> = Deque(),
-  hold: Hold? = none,
+  queue: Deque<(Caller, Turn)> = Deque(),
+  hold: GrantedHold? = none,
   is_stopping: Bool = false,
   last_turn: ProofOnly<(Turn, MonotonicTime)?> = proof_only(none),  // and when it was given
 }
@@ -51,15 +52,15 @@ pub fn Turns.new() -> Turns<Caller> { Turns {} }
 // When the current hold's time is up.
 pub fn Turns.deadline(self) -> MonotonicTime? { @hold?.ends }
 
-// Returns what to do about a message, or none if it has joined the line. A holder's message goes by
-// when it was queued, since this task may only get to it later.
+// Returns what to do about a message, or none if it has joined the queue. A holder's message goes
+// by when it was queued, since this task may only get to it later.
 pub fn Turns.receive(
   edit self,
   take caller: Caller,
   take message: Message,
   queued_at: MonotonicTime,
 ) -> Decision? {
-  // The only job that passes the line is a holder's. Nobody has had a turn since its hold, and it
+  // The only job that skips the queue is a holder's. Nobody has had a turn since its hold, and it
   // was queued within the time that was asked for.
   claim if result is some(:run(job)) {
     old message is :held_job(id, sent)
@@ -74,13 +75,13 @@ pub fn Turns.receive(
   claim @is_stopping == (old @is_stopping or old message is :stop_holds)
   claim if result is some(:expired) { not @is_stopping }
 
-  // A newcomer goes to the back, and nobody leaves the line unless they've given up their hold.
+  // A newcomer goes to the back, and nobody leaves the queue unless they've given up their hold.
   claim (result is none) == (old message is :queue(_))
   claim match old message {
-    :queue(turn) => identical(@line.items(), (old @line).items() + [(old caller, turn)])
+    :queue(turn) => identical(@queue.items(), (old @queue).items() + [(old caller, turn)])
     :release(id) if result is not some(:released(_)) =>
-      identical(@line.items(), (old @line).items().filter(entry => not is_hold_of(entry.1, id)))
-    else => identical(@line.items(), (old @line).items())
+      identical(@queue.items(), (old @queue).items().filter(entry => not is_hold_of(entry.1, id)))
+    else => identical(@queue.items(), (old @queue).items())
   }
 
   // Within its time, the holder's jobs are run and counted, and its release ends the hold. Nobody
@@ -96,7 +97,7 @@ pub fn Turns.receive(
 
   match take message {
     :queue(turn) => {
-      @line.push_back((caller, turn))
+      @queue.push_back((caller, turn))
       none
     }
     :held_job(id, job) => {
@@ -124,8 +125,8 @@ fn Turns.release(edit self, id: HoldId, queued_at: MonotonicTime) -> Decision {
     return :released(hold.jobs)
   }
 
-  // A connection may be ended while its hold is still in line.
-  @line.retain(((_, turn)) => not (turn is :hold(waiting, _) and waiting == id))
+  // A connection may be ended while its hold is still in the queue.
+  @queue.retain(((_, turn)) => not (turn is :hold(waiting, _) and waiting == id))
   @why_over()
 }
 
@@ -143,18 +144,18 @@ pub fn Turns.expire(edit self, now: MonotonicTime) -> HoldId? {
   @hold.take()?.id
 }
 
-// Gives the oldest in line its turn, unless the controller is held.
+// Gives the oldest in the queue its turn, unless the controller is held.
 pub fn Turns.next(edit self, now: MonotonicTime) -> (Caller, Decision)? {
   // Nobody gets a turn during a hold, and nobody is kept waiting otherwise.
-  claim (result is none) == (old @hold is not none or (old @line).items().is_empty())
+  claim (result is none) == (old @hold is not none or (old @queue).items().is_empty())
   claim if result is none { identical(self, old self) }
   claim @is_stopping == old @is_stopping
 
   // The turn goes to the oldest, who gets what they asked for, and the rest keep their order.
   claim if result is some((caller, decision)) {
-    (first, turn) = (old @line).items()[0]
+    (first, turn) = (old @queue).items()[0]
     identical(caller, first)
-      and identical(@line.items(), (old @line).items()[1..])
+      and identical(@queue.items(), (old @queue).items()[1..])
       and @last_turn == (turn, now)
       and match turn {
         :job(job) => decision == :run(job) and @hold is none
@@ -164,14 +165,14 @@ pub fn Turns.next(edit self, now: MonotonicTime) -> (Caller, Decision)? {
   }
 
   if @hold is not none { return none }
-  (caller, turn) = try @line.pop_front()
+  (caller, turn) = try @queue.pop_front()
   @last_turn = proof_only((turn, now))
   match take turn {
     :job(job) => (caller, :run(job))
     :hold(_, _) if @is_stopping => (caller, :stopping)
     :hold(id, seconds) => {
       ends = now + 1s * seconds
-      @hold = Hold { id, ends }
+      @hold = GrantedHold { id, ends }
       (caller, :grant(ends))
     }
   }

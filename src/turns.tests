@@ -29,7 +29,7 @@ test "a job that arrives after its hold has ended doesn't run in somebody else's
   expect schedule.next(start) is none
 }
 
-test "a hold that's given up while it's in line is never granted" {
+test "a hold that's given up while it's in the queue is never granted" {
   (ann, cat) = (HoldId.new(), HoldId.new())
   var schedule = held_by(ann)
   _ = schedule.receive("cat", :queue(:hold(cat, 600)), start)
