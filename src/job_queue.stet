@@ -2,13 +2,11 @@
 // local variable of that task, so nothing else can clock it.
 import net { Signal }
 import tasks
-import server/listener
 import server/mailbox
 import ./closing
 import ./controller { Controller, Job, Report }
 import ./machine { State }
-import ./protocol { Refusal, Reply, Request }
-import ./turns { Decision, HoldId, Message, Turns }
+import ./turns { Decision, Message, Turns }
 
 pub data Envelope { message: Message, queued_at: MonotonicTime }
 
@@ -91,7 +89,8 @@ fn carry_out(
   }
 }
 
-fn ask(take message: Message) -> Answer {
+// Sends the queue's task a message, and waits for its answer.
+pub fn ask(take message: Message) -> Answer {
   // The message is queued once, as it is and with the time, and the answer is the queue's own.
   claim mailbox.call.calls.size == 1
   claim before mailbox.call<Envelope, Answer>(_, queued, _) {
@@ -106,97 +105,4 @@ fn ask(take message: Message) -> Answer {
 
   // This only fails as the server stops.
   mailbox.call(Jobs, Envelope { message, queued_at: Clock.monotonic() }) catch _ { :stopping }
-}
-
-// A client's hold, from when it's asked for. However the connection ends, that gives it up.
-pub unique type Hold { pub readonly id: HoldId, ends: MonotonicTime? = none } cleanup give_up(id)
-
-pub fn has_expired(hold: Hold?) -> Bool { hold?.ends is some(ends) and ends <= Clock.monotonic() }
-
-// This doesn't use `ask`, since it may run at any point, and `submit` couldn't count those calls.
-fn give_up(id: HoldId) {
-  claim mailbox.call.calls.size == 1
-  claim before mailbox.call<Envelope, Answer>(_, queued, _) { queued.message == :release(id) }
-
-  _ = mailbox.call(Jobs, Envelope {
-    message: :release(id),
-    queued_at: Clock.monotonic(),
-  }) catch _ {}
-}
-
-// Carries out a client's request in its turn, and keeps `hold` up to date.
-pub fn submit(edit hold: Hold?, take request: Request) -> Reply {
-  spec held = (old hold)?.id
-
-  // A request is queued once, as it is. A holder's job never goes into the queue, where it could
-  // run after somebody else's.
-  claim ask.calls.size <= 1
-  claim before ask(message) {
-    match (request, held) {
-      (:job(job), none) => message == :queue(:job(job))
-      (:job(job), some(id)) => message == :held_job(id, job)
-      (:hold(seconds), none) => message is :queue(:hold(_, asked)) and asked == seconds
-      (:release, some(id)) => message == :release(id)
-      (:hold(_), some(_)) | (:release, none) => false
-    }
-  }
-
-  claim (fails Refusal.already_held) == (old request is :hold(_) and held is not none)
-  claim (fails Refusal.not_held) == (old request is :release and held is none)
-  claim ask called or fails Refusal.already_held or fails Refusal.not_held
-
-  // The reply is the queue's answer, and a job's report is never dropped.
-  claim if succeeds {
-    last ask(_) returned answer and match result {
-      :done(report) => answer == :done(report)
-      :held(state) => answer is :held(at, _) and at == state
-      :released(jobs) => answer == :released(jobs)
-    }
-  }
-
-  claim succeeds or ask never returned :done(_)
-
-  // The client counts as a holder from its `hold` until its `released`.
-  claim if succeeds {
-    if result is :released(_) {
-      hold is none
-    } else if old request is :hold(_) {
-      hold is some(own)
-        and last ask(message) returned _
-        and message is :queue(:hold(id, _))
-        and id == own.id
-    } else {
-      hold?.id == held
-    }
-  }
-
-  message: Message = match take request {
-    :job(job) => if hold is some(own) { :held_job(own.id, job) } else { :queue(:job(job)) }
-    :hold(seconds) => {
-      if hold is not none { fail Refusal.already_held }
-      id = HoldId.new()
-      hold = Hold { id }
-      :queue(:hold(id, seconds))
-    }
-    :release => :release(hold?.id else fail Refusal.not_held)
-  }
-
-  match ask(message) {
-    :done(report) => :done(report)
-    :held(state, ends) => {
-      // The listener may have ended the last holder's connection before the queue heard of SIGTERM.
-      if listener.is_draining() { fail listener.EndReason.draining }
-      if edit hold is some(own) { own.ends = ends }
-      :held(state)
-    }
-    :released(jobs) => {
-      if hold.take() is some(own) { own.cancel_cleanup() }
-      :released(jobs)
-    }
-    :expired => fail Refusal.hold_expired
-
-    // A job may have run, so a refusal could be untrue. And `aborted` would reset the connection,
-    // and lose any replies that are still on their way.
-    :stopping => fail listener.EndReason.draining
-  }
 }

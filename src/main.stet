@@ -12,14 +12,15 @@ import server/mailbox
 import ./closing
 import ./controller { Controller }
 import ./job_queue { Jobs }
+import ./requests
 import ./talk
 
 // Only the queue's task runs jobs, and only a client's own connection queues them.
 claim never uses Controller.run except [job_queue.drive_controller]
-claim never uses job_queue.submit except [talk.handle_connection]
+claim never uses requests.submit except [talk.handle_connection]
 claim never uses job_queue.serve except [job_queue.drive_controller]
-claim never uses job_queue.ask except [job_queue.submit, job_queue.stop_holds]
-claim never uses Jobs except [job_queue.ask, job_queue.give_up, job_queue.serve]
+claim never uses job_queue.ask except [requests.submit, requests.give_up, job_queue.stop_holds]
+claim never uses Jobs except [job_queue.ask, job_queue.serve]
 
 data Options is cli.Cli {
   listen: net.Address,  // where clients connect

@@ -2,9 +2,9 @@
 import tasks
 import server/listener { Connection }
 import ./closing { Delivery }
-import ./job_queue { Hold, has_expired }
 import ./machine { State }
 import ./protocol { Refusal, max_line_size }
+import ./requests { Hold, has_expired }
 
 pub fn options() -> listener.Options {
   listener.Options {
@@ -18,43 +18,43 @@ pub fn options() -> listener.Options {
 
 // Whether `end` is the one in the connection's latest report, or is none and there's no report yet.
 spec fn is_last_end(end: State?) -> Bool {
-  (end is none) == (job_queue.submit never returned :done(_))
-    and after job_queue.submit(_, _) returned :done(report) {
-      end == report.end or job_queue.submit returned :done(_)
+  (end is none) == (requests.submit never returned :done(_))
+    and after requests.submit(_, _) returned :done(report) {
+      end == report.end or requests.submit returned :done(_)
     }
 }
 
 pub fn handle_connection(edit connection: Connection) {
   // A request is queued only for the line that was just read.
-  claim before job_queue.submit(_, request) {
+  claim before requests.submit(_, request) {
     last next_input(_, _) returned :line(line) and any end: State? {
       is_last_end(end) and protocol.parse_request(line, end) returns asked and asked == request
     }
   }
 
   // A connection that has run no job never queues a `continue`.
-  claim before job_queue.submit(_, _) {
-    job_queue.submit returned :done(_)
+  claim before requests.submit(_, _) {
+    requests.submit returned :done(_)
       or (last next_input(_, _) returned :line(line) and line.word_list().get(1) != "continue")
   }
 
   // A line is queued once, and only if every earlier one was queued.
-  claim before job_queue.submit(_, _) { job_queue.submit.calls.size + 1 == next_input.calls.size }
+  claim before requests.submit(_, _) { requests.submit.calls.size + 1 == next_input.calls.size }
 
   // Each of those earlier lines was also carried out, however the client has left.
-  claim before job_queue.submit(_, _) { job_queue.submit never failed _ }
+  claim before requests.submit(_, _) { requests.submit never failed _ }
 
   // Nothing is queued during a shutdown.
-  claim before job_queue.submit(_, _) { last listener.is_draining() returned false }
+  claim before requests.submit(_, _) { last listener.is_draining() returned false }
 
   // Each line is answered before the next is read.
   claim before next_input(_, _) { Connection.send.calls.size == next_input.calls.size }
 
   // What's sent is that line's own reply or its own refusal.
   claim before Connection.send(_, sent) {
-    if job_queue.submit.calls.size == next_input.calls.size {
-      (last job_queue.submit(_, _) returned reply and sent == protocol.reply_line(reply).bytes)
-        or any job_queue.submit(_, _) failed Refusal(refusal) {
+    if requests.submit.calls.size == next_input.calls.size {
+      (last requests.submit(_, _) returned reply and sent == protocol.reply_line(reply).bytes)
+        or any requests.submit(_, _) failed Refusal(refusal) {
           sent == protocol.refusal_line(refusal).bytes
         }
     } else {
@@ -72,7 +72,7 @@ pub fn handle_connection(edit connection: Connection) {
   }
 
   // A reply is never dropped, even if no other line is read.
-  claim after job_queue.submit(_, _) returned _ { Connection.send called }
+  claim after requests.submit(_, _) returned _ { Connection.send called }
 
   // Input is only discarded once the last request has been read.
   claim before next_input(_, _) { Delivery.finish never called }
@@ -88,7 +88,7 @@ pub fn handle_connection(edit connection: Connection) {
   claim never uses Connection.skip
 
   // No reply is held back while the connection waits in the queue, which may be long.
-  claim before job_queue.submit(_, _) {
+  claim before requests.submit(_, _) {
     after Connection.send(_, _) returned _ { Connection.flush returned _ }
   }
 
@@ -127,7 +127,7 @@ fn answer_requests(edit connection: Connection) {
     }
 
     request = protocol.parse_request(line, last_end)
-    reply = job_queue.submit(edit hold, request)
+    reply = requests.submit(edit hold, request)
     if reply is :done(report) { last_end = report.end }
     connection.send(protocol.reply_line(reply))
     connection.flush()
