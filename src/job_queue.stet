@@ -5,17 +5,14 @@ import tasks
 import server/mailbox
 import ./closing
 import ./controller { Controller, Job, Report }
-import ./machine { State }
+import ./protocol { Reply }
 import ./turns { Decision, Message, Turns }
 
 pub data Envelope { message: Message, queued_at: MonotonicTime }
 
-pub type Answer =
-  | done(Report)
-  | held(State, ends: MonotonicTime)
-  | released(jobs: Size)
-  | expired
-  | stopping
+// What the queue's task tells a connection. It adds two things to the reply for the client: when a
+// newly granted hold ends, and why there may be no reply.
+pub type Answer = reply(Reply, hold_ends: MonotonicTime?) | expired | stopping
 
 pub shared port Jobs = mailbox.Mailbox<Envelope, Answer>
 
@@ -75,15 +72,16 @@ fn decide(edit schedule: Turns<mailbox.Ticket>) -> (mailbox.Ticket, Decision)? {
   (ticket, try schedule.receive(ticket, message, queued_at))
 }
 
+// Every `done`, `held` and `released` is made here, and reaches its client unchanged.
 fn carry_out(
   edit scan_controller: Controller,
   decision: Decision,
   run: fn(edit Controller, Job) -> Report,
 ) -> Answer {
   match decision {
-    :run(job) => :done(run(edit scan_controller, job))
-    :grant(ends) => :held(scan_controller.state(), ends)
-    :released(jobs) => :released(jobs)
+    :run_job(job) => :reply(:done(run(edit scan_controller, job)), none)
+    :start_hold(ends) => :reply(:held(scan_controller.state()), ends)
+    :end_hold(jobs) => :reply(:released(jobs), none)
     :expired => :expired
     :stopping => :stopping
   }

@@ -19,7 +19,8 @@ import ./talk
 claim never uses Controller.run except [job_queue.drive_controller]
 claim never uses requests.submit except [talk.handle_connection]
 claim never uses job_queue.serve except [job_queue.drive_controller]
-claim never uses job_queue.ask except [requests.submit, requests.give_up, job_queue.stop_holds]
+claim never uses requests.pass_on except [requests.submit]
+claim never uses job_queue.ask except [requests.pass_on, requests.give_up, job_queue.stop_holds]
 claim never uses Jobs except [job_queue.ask, job_queue.serve]
 
 data Options is cli.Cli {

@@ -21,8 +21,8 @@ fn give_up(id: HoldId) {
 pub fn submit(edit hold: Hold?, take request: Request) -> Reply {
   spec held = (old hold)?.id
 
-  // A request is queued once, as it is. A holder's job never goes into the queue, where it could
-  // run after somebody else's.
+  // A request is queued once, as it is. A holder's job never goes to the back of the queue, where
+  // it could run after somebody else's.
   claim pass_on.calls.size <= 1
   claim before pass_on(message) {
     match (request, held) {
@@ -40,14 +40,10 @@ pub fn submit(edit hold: Hold?, take request: Request) -> Reply {
 
   // The reply is the queue's answer, and a job's report is never dropped.
   claim if succeeds {
-    last pass_on(_) returned answer and match result {
-      :done(report) => answer == :done(report)
-      :held(state) => answer is :held(at, _) and at == state
-      :released(jobs) => answer == :released(jobs)
-    }
+    last pass_on(_) returned :reply(reply, _) and result == reply
   }
 
-  claim succeeds or pass_on never returned :done(_)
+  claim succeeds or pass_on never returned :reply(:done(_), _)
 
   // The client counts as a holder from its `hold` until its `released`.
   claim if succeeds {
@@ -63,29 +59,37 @@ pub fn submit(edit hold: Hold?, take request: Request) -> Reply {
     }
   }
 
-  message: Message = match take request {
-    :job(job) => if hold is some(own) { :held_job(own.id, job) } else { :queue(:job(job)) }
-    :hold(seconds) => {
-      if hold is not none { fail Refusal.already_held }
-      id = HoldId.new()
-      hold = Hold { id }
-      :queue(:hold(id, seconds))
-    }
-    :release => :release(hold?.id else fail Refusal.not_held)
-  }
+  message = message_for(request, hold?.id)
+  if message is :queue(:hold(id, _)) { hold = Hold { id } }  // It may be given up while it waits.
+  answer = pass_on(message)
+  update_hold(edit hold, answer)
+  reply_in(answer)
+}
 
-  match pass_on(message) {
-    :done(report) => :done(report)
-    :held(state, ends) => {
-      // The listener may have ended the last holder's connection before the queue heard of SIGTERM.
-      if listener.is_draining() { fail listener.EndReason.draining }
-      if edit hold is some(own) { own.ends = ends }
-      :held(state)
-    }
-    :released(jobs) => {
-      if hold.take() is some(own) { own.cancel_cleanup() }
-      :released(jobs)
-    }
+// `held` is the id of the client's hold, if it has one.
+fn message_for(take request: Request, held: HoldId?) -> Message {
+  match take request {
+    :job(job) => if held is some(id) { :held_job(id, job) } else { :queue(:job(job)) }
+    :hold(_) if held is not none => fail Refusal.already_held
+    :hold(seconds) => :queue(:hold(HoldId.new(), seconds))
+    :release => :release(held else fail Refusal.not_held)
+  }
+}
+
+fn update_hold(edit hold: Hold?, answer: Answer) {
+  match answer {
+    :reply(:held(_), ends) => if edit hold is some(own) { own.ends = ends }
+    :reply(:released(_), _) => if hold.take() is some(own) { own.cancel_cleanup() }
+    :reply(:done(_), _) | :expired | :stopping => {}
+  }
+}
+
+// Fails if the answer ends the connection.
+fn reply_in(take answer: Answer) -> Reply {
+  match take answer {
+    // The listener may have ended the last holder's connection before the queue heard of SIGTERM.
+    :reply(:held(_), _) if listener.is_draining() => fail listener.EndReason.draining
+    :reply(reply, _) => reply
     :expired => fail Refusal.hold_expired
 
     // A job may have run, so a refusal could be untrue. And `aborted` would reset the connection,

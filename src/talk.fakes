@@ -51,11 +51,15 @@ pub fn run_only_one_job() {
   (ticket, envelope) = mailbox.receive(Jobs) else return
   :queue(:job(job)) = envelope.message else panic("not a job")
   var scan_controller = Controller.new()
-  Jobs.reply(ticket, :done(scan_controller.run(job)))
+  Jobs.reply(ticket, :reply(:done(scan_controller.run(job)), none))
   _ = tasks.sleep(1h)
 }
 
 // The reports of the jobs that ran, whether or not their clients got them.
 pub fn jobs_run() -> List<Report> {
-  Jobs.reply.calls.filter_map(call => if call.args.reply is :done(report) { report } else { none })
+  Jobs.reply.calls.filter_map(call => if call.args.reply is :reply(:done(report), _) {
+    report
+  } else {
+    none
+  })
 }

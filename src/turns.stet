@@ -15,10 +15,12 @@ pub type Message =
   | release(HoldId)
   | stop_holds  // The server is shutting down.
 
+// An order for the queue's task. It isn't a reply yet, since these rules can't see the controller:
+// a job has still to be run, and a new holder to be told the controller's state.
 pub type Decision =
-  | run(Job)
-  | grant(ends: MonotonicTime)
-  | released(jobs: Size)
+  | run_job(Job)
+  | start_hold(ends: MonotonicTime)
+  | end_hold(jobs: Size)
   | expired
   | stopping
 
@@ -62,7 +64,7 @@ pub fn Turns.receive(
 ) -> Decision? {
   // The only job that skips the queue is a holder's. Nobody has had a turn since its hold, and it
   // was queued within the time that was asked for.
-  claim if result is some(:run(job)) {
+  claim if result is some(:run_job(job)) {
     old message is :held_job(id, sent)
       and sent == job
       and @last_turn is some((:hold(granted, seconds), given_at))
@@ -71,7 +73,7 @@ pub fn Turns.receive(
   }
 
   // A message gives nobody a turn, and can't undo a shutdown.
-  claim result is not some(:grant(_)) and @last_turn == old @last_turn
+  claim result is not some(:start_hold(_)) and @last_turn == old @last_turn
   claim @is_stopping == (old @is_stopping or old message is :stop_holds)
   claim if result is some(:expired) { not @is_stopping }
 
@@ -79,7 +81,7 @@ pub fn Turns.receive(
   claim (result is none) == (old message is :queue(_))
   claim match old message {
     :queue(turn) => identical(@queue.items(), (old @queue).items() + [(old caller, turn)])
-    :release(id) if result is not some(:released(_)) =>
+    :release(id) if result is not some(:end_hold(_)) =>
       identical(@queue.items(), (old @queue).items().filter(entry => not is_hold_of(entry.1, id)))
     else => identical(@queue.items(), (old @queue).items())
   }
@@ -88,9 +90,9 @@ pub fn Turns.receive(
   // else's message touches it.
   claim match (old message, old @hold) {
     (:held_job(id, job), some(hold)) if id == hold.id and queued_at < hold.ends =>
-      result == :run(job) and @hold is some(after) and after.jobs == hold.jobs + 1
+      result == :run_job(job) and @hold is some(after) and after.jobs == hold.jobs + 1
     (:release(id), some(hold)) if id == hold.id and queued_at < hold.ends =>
-      result == :released(hold.jobs) and @hold is none
+      result == :end_hold(hold.jobs) and @hold is none
     (:stop_holds, _) => @hold is none
     else => @hold == old @hold and result is none | some(:expired | :stopping)
   }
@@ -104,7 +106,7 @@ pub fn Turns.receive(
       edit hold = @hold else return @why_over()
       if not hold.admits(id, queued_at) { return @why_over() }
       hold.jobs += 1
-      :run(job)
+      :run_job(job)
     }
     :release(id) => @release(id, queued_at)
     :stop_holds => {
@@ -122,7 +124,7 @@ fn Turns.why_over(self) -> Decision {
 fn Turns.release(edit self, id: HoldId, queued_at: MonotonicTime) -> Decision {
   if @hold is some(hold) and hold.admits(id, queued_at) {
     @hold = none
-    return :released(hold.jobs)
+    return :end_hold(hold.jobs)
   }
 
   // A connection may be ended while its hold is still in the queue.
@@ -158,9 +160,9 @@ pub fn Turns.next(edit self, now: MonotonicTime) -> (Caller, Decision)? {
       and identical(@queue.items(), (old @queue).items()[1..])
       and @last_turn == (turn, now)
       and match turn {
-        :job(job) => decision == :run(job) and @hold is none
+        :job(job) => decision == :run_job(job) and @hold is none
         :hold(_, _) if @is_stopping => decision == :stopping
-        :hold(_, _) => @hold is some(hold) and hold.jobs == 0 and decision == :grant(hold.ends)
+        :hold(_, _) => @hold is some(hold) and hold.jobs == 0 and decision == :start_hold(hold.ends)
       }
   }
 
@@ -168,12 +170,12 @@ pub fn Turns.next(edit self, now: MonotonicTime) -> (Caller, Decision)? {
   (caller, turn) = try @queue.pop_front()
   @last_turn = proof_only((turn, now))
   match take turn {
-    :job(job) => (caller, :run(job))
+    :job(job) => (caller, :run_job(job))
     :hold(_, _) if @is_stopping => (caller, :stopping)
     :hold(id, seconds) => {
       ends = now + 1s * seconds
       @hold = GrantedHold { id, ends }
-      (caller, :grant(ends))
+      (caller, :start_hold(ends))
     }
   }
 }

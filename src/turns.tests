@@ -6,7 +6,7 @@ fn held_by(id: HoldId) -> Turns<Text> {
   var schedule = Turns<Text>.new()
   expect schedule.receive("ann", :queue(:hold(id, 2)), start) is none
   expect schedule.receive("bob", :queue(:job(job)), start) is none
-  expect schedule.next(start) == ("ann", :grant(start + 2s))
+  expect schedule.next(start) == ("ann", :start_hold(start + 2s))
   schedule
 }
 
@@ -14,11 +14,11 @@ test "a hold lasts up to its deadline, and doesn't include it" {
   id = HoldId.new()
   var schedule = held_by(id)
   expect schedule.expire(start + 2s - 1us) is none and schedule.next(start + 2s - 1us) is none
-  expect schedule.receive("ann", :held_job(id, job), start + 2s - 1us) == :run(job)
+  expect schedule.receive("ann", :held_job(id, job), start + 2s - 1us) == :run_job(job)
   expect schedule.receive("ann", :held_job(id, job), start + 2s) == :expired
   expect schedule.receive("ann", :release(id), start + 2s) == :expired
   expect schedule.expire(start + 2s) == id
-  expect schedule.next(start + 2s) == ("bob", :run(job))
+  expect schedule.next(start + 2s) == ("bob", :run_job(job))
 }
 
 test "a job that arrives after its hold has ended doesn't run in somebody else's" {
@@ -35,9 +35,9 @@ test "a hold that's given up while it's in the queue is never granted" {
   _ = schedule.receive("cat", :queue(:hold(cat, 600)), start)
   _ = schedule.receive("dan", :queue(:job(job)), start)
   _ = schedule.receive("cat", :release(cat), start)
-  expect schedule.receive("ann", :release(ann), start) == :released(0)
-  expect schedule.next(start) == ("bob", :run(job))
-  expect schedule.next(start) == ("dan", :run(job))
+  expect schedule.receive("ann", :release(ann), start) == :end_hold(0)
+  expect schedule.next(start) == ("bob", :run_job(job))
+  expect schedule.next(start) == ("dan", :run_job(job))
 }
 
 test "a hold that a shutdown ended isn't said to have expired" {
