@@ -4,7 +4,8 @@ import ./protocol
 fn expect_agreement(requests: [Text]) {
   var controller = Controller.new(), plain = Model {}
   for request in requests {
-    report = controller.run(protocol.parse_job(request))
+    :job(job) = protocol.parse_request(request, last_end: none) else panic("not a job")
+    report = controller.run(job)
     expect protocol.report_line(report) == plain.answer(request)
   }
 }

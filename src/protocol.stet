@@ -57,45 +57,32 @@ spec fn means(words: [[u8]], last_end: State?, request: Request) -> Bool {
 }
 
 // `last_end` is where the connection's last job ended, if it has run one.
-pub fn parse_request(line: [u8], last_end: State? = none) -> Request fails Refusal {
+pub fn parse_request(line: [u8], last_end: State?) -> Request fails Refusal {
   claim if succeeds { means(line.word_list(), last_end, result) }
   claim every request: Request {
     if means(line.word_list(), last_end, request) { succeeds }
   }
 
-  if line.words().first() == "job" { return :job(parse_job(line, last_end)) }
+  text = line.utf8() else fail Refusal.bad_request
 
-  // As in a job's line, the words are counted before they're listed.
-  if line.words().count() > 2 { fail Refusal.bad_request }
-  match line.words().list() {
+  // The words are counted first, since a list of a million short ones would dwarf the line.
+  if text.words().count() > 4 { fail Refusal.bad_request }
+  match text.words().list() {
+    ["job", start, modes, inputs] => :job(parse_job(start, modes, inputs, last_end))
     ["hold", digits] => :hold(parse_seconds(digits) else fail Refusal.bad_request)
     ["release"] => :release
     else => fail Refusal.bad_request
   }
 }
 
-fn parse_seconds(digits: [u8]) -> Seconds? {
+fn parse_seconds(digits: Str) -> Seconds? {
   if digits.size > 3 { return none }
   Seconds.of(try digits.parse_digits(10))
 }
 
-// Reads `job START MODES INPUTS`. A START of `continue` just stands for `last_end`, since another
-// client may have moved the controller by the time the job runs.
-pub fn parse_job(line: [u8], last_end: State? = none) -> Job fails Refusal {
-  claim if succeeds {
-    asks_for(line.word_list(), last_end, result) and result.steps.size <= 1_000_000
-  }
-
-  // A line that asks for a job of an allowed size is never refused.
-  claim every job: Job {
-    if asks_for(line.word_list(), last_end, job) and job.steps.size <= 1_000_000 { succeeds }
-  }
-
-  text = line.utf8() else fail Refusal.bad_request
-
-  // The words are counted first, since a list of a million short ones would dwarf the line.
-  if text.words().count() != 4 { fail Refusal.bad_request }
-  ["job", start_name, modes, inputs] = text.words().list() else fail Refusal.bad_request
+// A START of `continue` just stands for `last_end`, since another client may have moved the
+// controller by the time the job runs.
+fn parse_job(start_name: Str, modes: Str, inputs: Str, last_end: State?) -> Job fails Refusal {
   named = State.from_name(start_name)
   if named is none and start_name != "continue" { fail Refusal.unknown_state }
 

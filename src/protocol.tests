@@ -1,26 +1,24 @@
+// Reads a line from a connection that hasn't run a job.
+fn parse_first(line: [u8]) -> Request { parse_request(line, last_end: none) }
+
 test "a job pairs each mode bit with an input bit" {
   steps: List<Step> = [Step { mode: false, input: true }, Step { mode: true, input: true }]
-  expect parse_job("job shift_a 01 11") == Job { start: :shift_a, steps }
+  expect parse_first("job shift_a 01 11") == :job(Job { start: :shift_a, steps })
 }
 
-expect parse_job("job idle - -") == Job { start: :idle, steps: [] }
+expect parse_first("job idle - -") == :job(Job { start: :idle, steps: [] })
 
-test "a line that isn't a job is refused" {
-  line = each("", "job", "job idle 0", "job idle 0 0 0", "run idle 0 0", "JOB idle 0 0")
-  expect parse_job(line) fails :bad_request
-}
-
-expect parse_job([0xff]) fails :bad_request
-expect parse_job("job nowhere 0 0") fails :unknown_state
-expect parse_job("job idle 02 00") fails :bad_bits
-expect parse_job("job idle 00 0-") fails :bad_bits
-expect parse_job("job idle 00 0") fails :length_mismatch
-expect parse_job("job idle - 0") fails :length_mismatch
+expect parse_first("job nowhere 0 0") fails :unknown_state
+expect parse_first("job nowhere - -") fails :unknown_state
+expect parse_first("job idle 02 00") fails :bad_bits
+expect parse_first("job idle 00 0-") fails :bad_bits
+expect parse_first("job idle 00 0") fails :length_mismatch
+expect parse_first("job idle - 0") fails :length_mismatch
 
 test "a job may have a million steps, and no more" {
   most = "0".repeat(1_000_000)
-  expect parse_job("job select_run {most} {most}").steps.size == 1_000_000
-  expect parse_job("job idle {most}0 {most}0") fails :too_long
+  expect parse_first("job select_run {most} {most}") is :job(job) and job.steps.size == 1_000_000
+  expect parse_first("job idle {most}0 {most}0") fails :too_long
 }
 
 test "the largest job's line is short enough to be read, whatever its start" {
@@ -34,12 +32,12 @@ test "the largest job's line is short enough to be read, whatever its start" {
 
 test "continue stands for where the last job ended, and a named start doesn't" {
   last_end = each(State.all)
-  expect parse_request("job continue 01 11", last_end) == parse_request("job {last_end.name} 01 11")
+  expect parse_request("job continue 01 11", last_end) == parse_first("job {last_end.name} 01 11")
   expect parse_request("job run - -", last_end) == :job(Job { start: :run, steps: [] })
 }
 
-expect parse_request("job continue - -", last_end: none) fails :nothing_to_continue
-expect parse_request("job continue 0 0", last_end: none) fails :nothing_to_continue
+expect parse_first("job continue - -") fails :nothing_to_continue
+expect parse_first("job continue 0 0") fails :nothing_to_continue
 
 test "a malformed continue gets a named start's code, whoever sends it" {
   last_end: State? = each(none, :idle)
@@ -63,20 +61,18 @@ test "any other word is an unknown state, even before bad bits" {
 
 expect Refusal.unknown_state.explanation.words().has("continue")
 
-expect parse_request("job idle - -") == :job(Job { start: :idle, steps: [] })
-expect parse_request("job nowhere - -") fails :unknown_state
-expect parse_request("release") == :release
-expect parse_request(" \trelease ") == :release
-expect parse_request("  hold \t 10 ") == :hold(10)
+expect parse_first("release") == :release
+expect parse_first(" \trelease ") == :release
+expect parse_first("  hold \t 10 ") == :hold(10)
 
 test "a hold is for 1 to 600 seconds, in one to three digits" {
   for seconds in 0..1100 {
     for width in 1..=4 {
       line = "hold {seconds.zero_pad(width)}"
       if 1 <= seconds <= 600 and width <= 3 {
-        expect parse_request(line) == :hold(seconds)
+        expect parse_first(line) == :hold(seconds)
       } else {
-        expect parse_request(line) fails :bad_request
+        expect parse_first(line) fails :bad_request
       }
     }
   }
@@ -96,9 +92,15 @@ test "a line that's no request is refused" {
     "release now",
     "release 1 2 3",
     "job",
+    "job idle 0",
+    "job idle 0 0 0",
+    "run idle 0 0",
+    "JOB idle 0 0",
   )
-  expect parse_request(line) fails :bad_request
+  expect parse_first(line) fails :bad_request
 }
+
+expect parse_first([0xff]) fails :bad_request
 
 expect reply_line(:held(:pause_a)) == "held state=pause_a\n"
 expect reply_line(:released(12)) == "released jobs=12\n"
