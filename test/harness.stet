@@ -2,9 +2,12 @@
 import exec
 import net
 import settings
+import tasks
 import unix
 
-pub fn port() -> net.Port { settings.port("PORT") else panic("PORT isn't set") }
+pub const max_steps = 1_000_000  // README.md's limit on a job
+
+fn port() -> net.Port { settings.port("PORT") else panic("PORT isn't set") }
 
 pub fn command(arguments: List<Text>) -> exec.Command {
   exec.any_program(Env.get("PROGRAM") else panic("PROGRAM isn't set"), arguments)
@@ -33,7 +36,7 @@ pub fn stop(server: exec.Child) {
 }
 
 // Stops the server, and returns how long that took.
-pub fn time_to_stop(server: exec.Child) -> Duration {
+pub fn timed_stop(server: exec.Child) -> Duration {
   began = Clock.monotonic()
   stop(server)
   Clock.monotonic() - began
@@ -54,16 +57,42 @@ pub fn ask(connection: net.Conn, line: Str) -> Text {
   received.utf8_lossy()
 }
 
-// Reads to the end, which has to be an ordinary close.
-pub fn read_all(connection: net.Conn) -> Text {
+// Returns all that arrives, and whether it ended with an ordinary close.
+fn read_to_end(connection: net.Conn) -> (Text, Bool) {
   var received = List<u8>()
   loop {
-    match Net.read(connection, edit received, 1 << 20) {
-      :ok(_) => {}
-      :closed => return received.utf8_lossy()
-      else => panic("the connection was reset after {received.size} bytes")
-    }
+    outcome = Net.read(connection, edit received, 1 << 20)
+    if outcome is not :ok(_) { return (received.utf8_lossy(), outcome is :closed) }
   }
+}
+
+// Reads to the end, which has to be an ordinary close.
+pub fn read_all(connection: net.Conn) -> Text {
+  (received, is_closed) = read_to_end(connection)
+  if not is_closed {
+    panic("the connection was reset after {received.size} bytes")
+  }
+
+  received
+}
+
+// Sends a request again and again, and reads to the end once `reads_after` has passed. That may be
+// a reset, since the client never stops sending. Returns the replies, which have to be whole.
+pub fn flood(connection: net.Conn, request: Str, reads_after: Duration = 0s) -> List<Text> {
+  (received, _) = tasks.cancel_when(
+    () => {
+      _ = tasks.sleep(reads_after)
+      read_to_end(connection)
+    },
+    () => {
+      while Net.write(connection, request.bytes) is :sent {}
+      _ = tasks.sleep(forever)  // There may be replies left to read.
+    },
+  )
+
+  if received.is_empty() { panic("a client never had a turn") }
+  if not received.ends_with("\n") { panic("a client's last reply was cut off") }
+  received.lines().map(line => copy line)
 }
 
 // Connects clients that each run one job, until one is told `busy`. Returns the others.

@@ -1,9 +1,7 @@
 // Tries holds on the built server, with racing tests and with a holder that sends the largest jobs.
 import net
 import tasks
-import ./harness { ask, connect }
-
-const max_steps = 1_000_000
+import ./harness { ask, connect, max_steps }
 
 fn expect_reply(connection: net.Conn, line: Str, part: Str) {
   reply = ask(connection, "{line}\n")
@@ -26,33 +24,21 @@ fn run_tests(count: Size) {
 }
 
 // Ann holds for 2 s and sends the largest jobs without a pause, while Bob waits for his turn.
-fn overstay(reads_as_she_goes: Bool) {
+fn overstay(reads_after: Duration) {
   ann = connect()
   bob = connect()
   began = Clock.monotonic()
   expect_reply(ann, "hold 2", "held state=")
 
-  request = harness.request(0, max_steps)
-  (received, (bobs_reply, waited)) = tasks.cancel_when(
-    () => tasks.all(
-      () => {
-        if not reads_as_she_goes { _ = tasks.sleep(5s) }
-        var bytes = List<u8>()
-        while Net.read(ann, edit bytes, 1 << 20) is :ok(_) {}
-        bytes
-      },
-      () => (ask(bob, "job idle - -\n"), Clock.monotonic() - began),
-    ),
-    () => {
-      while Net.write(ann, request.bytes) is :sent {}
-      _ = tasks.sleep(forever)  // There may be replies left to read.
-    },
+  (anns_replies, (bobs_reply, waited)) = tasks.all(
+    () => harness.flood(ann, harness.request(0, max_steps), reads_after),
+    () => (ask(bob, "job idle - -\n"), Clock.monotonic() - began),
   )
 
   if not (2s <= waited < 4s) { panic("Bob waited for {waited}") }
 
   // Ann has a whole reply for each job that ran before Bob's, and then she's told.
-  var replies = received.utf8_lossy().lines().map(line => copy line)
+  var replies = anns_replies
   if not (replies.pop() else "").starts_with("error hold_expired ") { panic("Ann wasn't told") }
   numbers = harness.job_numbers(0, max_steps, replies)
   last = numbers.last() else panic("none of Ann's jobs ran")
@@ -68,7 +54,7 @@ fn overstay(reads_as_she_goes: Bool) {
 fn main() {
   server = harness.start()
   tasks.each_index(20, _ => run_tests(30))
-  overstay(reads_as_she_goes: false)
-  overstay(reads_as_she_goes: true)
+  overstay(reads_after: 5s)
+  overstay(reads_after: 0s)
   harness.stop(server)
 }

@@ -92,7 +92,7 @@ fn send_job_after_sigterm() {
   ann.add(scan(200_000).bytes)
   _ = tasks.sleep(500ms)
   (time_to_stop, received) =
-    tasks.all(() => harness.time_to_stop(server), () => send_late(ann, 2.5s, "job idle - -\n"))
+    tasks.all(() => harness.timed_stop(server), () => send_late(ann, 2.5s, "job idle - -\n"))
 
   expect_text(received, scanned(200_000))
   if time_to_stop > 4s { panic("the server took {time_to_stop} to stop") }

@@ -1,9 +1,8 @@
 // Fills a built server that has little memory, and has all of its clients run the largest jobs.
 import exec
 import tasks
-import ./harness
+import ./harness { max_steps }
 
-const max_steps = 1_000_000
 const jobs_each = 5
 
 fn main() {

@@ -1,40 +1,21 @@
 // Stops the built server while thirty clients are sending it long jobs back to back, and while one
 // has left its reply unread.
-import net
 import tasks
 import ./harness
 
 const clients = 30
 const steps = 200_000
 
-// Sends jobs without a pause, and returns the replies once the server has ended the connection.
-fn flood(client: Int) -> List<Text> {
-  connection = net.connect("127.0.0.1", harness.port())
-  request = harness.request(client, steps)
-  received = tasks.cancel_when(
-    () => {
-      var bytes = List<u8>()
-      while Net.read(connection, edit bytes, 1 << 20) is :ok(_) {}
-      bytes
-    },
-    () => {
-      while Net.write(connection, request.bytes) is :sent {}
-      _ = tasks.sleep(forever)  // There may be replies left to read.
-    },
-  )
-
-  if received.is_empty() { panic("client {client} never had a turn") }
-  if not received.ends_with("\n") { panic("client {client}'s last reply was cut off") }
-  received.utf8_lossy().lines().map(line => copy line)
-}
-
 fn stop_in_flood() {
   server = harness.start()
   (replies, time_to_stop) = tasks.all(
-    () => tasks.map_index(clients, client => flood(client)),
+    () => tasks.map_index(
+      clients,
+      client => harness.flood(harness.connect(), harness.request(client, steps)),
+    ),
     () => {
       _ = tasks.sleep(1s)
-      harness.time_to_stop(server)
+      harness.timed_stop(server)
     },
   )
 
@@ -54,7 +35,7 @@ fn stop_with_reply_unread() {
   ann = harness.connect()
   ann.add("job idle - -\n".bytes)
   _ = tasks.sleep(500ms)
-  time_to_stop = harness.time_to_stop(server)
+  time_to_stop = harness.timed_stop(server)
   if time_to_stop > 1s { panic("the server took {time_to_stop} to stop") }
 
   received = harness.read_all(ann)
