@@ -47,7 +47,7 @@ These are the ones that neither SPEC.md nor README.md gives.
 - The server takes as many clients as its memory and open files have room for. Each counts as 20 MB.
   With under 32 MB in all, a client with the largest job may have its connection reset.
 - When it's full, a new client is told `busy`, unless it can take the place of one that hasn't sent a
-  request yet, or is very slow in sending one. Then that one is told `busy`, and loses its place at once.
+  request yet, or is very slow in sending one. Then that one is told `busy`, and doesn't keep its place.
 - Any other client whose connection the server has ended keeps its place until its system has its
   replies, and sees the close within about 0.1 s of that. If more than 32 go on sending after that,
   the rest count toward a full server.

@@ -1,33 +1,20 @@
 # Shared scan controller server
 
-A TCP server where many test clients queue jobs on one simulated scan controller. Before each job,
-it clocks in the shortest path to the state that the job declared. Then it runs the job whole, and
-tells that client what it inserted and which bits the job captured. A client can hold the
+This TCP server lets many test programs share one simulated scan controller. The controller walks a
+[sixteen-state machine](#the-machine), one state per clock. A test sends a *job*, which is a list of
+bit steps and the state in which they have to start. The job before it may have left the controller
+anywhere, so the server first clocks in the shortest path to that state. Then it runs the job whole,
+and tells that client what it inserted and which bits the job captured. A client can also *hold* the
 controller for a whole test, so that nobody else's job runs between its own.
+
+## Running a test
+Build the server and start it. It runs until it gets SIGTERM or Ctrl-C.
 
     stet build
     tmp/main --listen 127.0.0.1:9000
 
-There's no sign-in, so listen only where the lab's own programs can reach. Nothing is saved, so after
-a restart the controller is in `reset`, and jobs count from 1 again.
-
-## The protocol
-A client sends one line for each request, and gets one line back for each, in the same order.
-
-| Request | Reply |
-|-|-|
-| `job START MODES INPUTS` | `done job=NUMBER from=STATE path=BITS captured=BITS end=STATE` |
-| `hold SECONDS` | `held state=STATE` |
-| `release` | `released jobs=COUNT` |
-
-START is a state's name, or the word [`continue`](#cutting-a-job-into-pieces).
-MODES and INPUTS have one bit for each step, first step first: the mode bit, and the bit that's
-offered to the scan chain. A job has up to 1,000,000 steps, and `-` stands for no bits. In the
-reply, `job` counts all clients' jobs from 1, `from` is where the controller was, `path` has the
-mode bits that were inserted, and `end` is where the job left it.
-
 This test holds the controller, resets the device, stores 5 in register A, adds it to B three times,
-and reads 15 back. In bash:
+and reads 15 back, lowest bit first. Run it in bash, in a second terminal:
 
     exec 3<>/dev/tcp/127.0.0.1/9000
     echo 'hold 10' >&3
@@ -47,6 +34,25 @@ On a fresh server, it prints:
     done job=4 from=run path=11100 captured=11110000 end=shift_b
     released jobs=4
 
+There's no sign-in, so listen only where the lab's own programs can reach. Nothing is saved, so after
+a restart the controller is in `reset`, and jobs count from 1 again. The server exits with code 2 if
+an option is missing or wrong, and with code 1 if it can't listen at the address.
+
+## The protocol
+A client sends one line for each request, and gets one line back for each, in the same order.
+
+| Request | Reply |
+|-|-|
+| `job START MODES INPUTS` | `done job=NUMBER from=STATE path=BITS captured=BITS end=STATE` |
+| `hold SECONDS` | `held state=STATE` |
+| `release` | `released jobs=COUNT` |
+
+START is a state's name, or the word [`continue`](#cutting-a-job-into-pieces).
+MODES and INPUTS have one bit for each step, first step first: the mode bit, and the bit that's
+offered to the scan chain. A job has up to 1,000,000 steps, and `-` stands for no bits. In the
+reply, `job` counts all clients' jobs from 1, `from` is where the controller was, `path` has the
+mode bits that were inserted, and `end` is where the job left it.
+
 A job with no steps just moves the controller to its start. An inserted path is clocked like any other
 steps, with the input bit 0. So if it goes through a load or a store state, the device loads or stores,
 even in a hold. Outside a hold, another client's job may also run between two of yours and change the
@@ -54,43 +60,6 @@ device.
 
 A client may send requests ahead, but it has to read its replies as it goes. The server reads no more
 from it while they're backed up.
-
-**Hanging up calls nothing off.** Any whole line that you sent may still be carried out. Those that
-are carried out are your earliest, in order, and each job runs whole. So a program that may want to
-call a test off should wait for `held` before it sends its jobs. If you only close your sending
-side, every line is carried out and answered.
-
-A request that's refused does nothing. The client gets `error CODE EXPLANATION`, and the connection is
-closed. The codes are `bad_request`, `unknown_state`, `bad_bits`, `length_mismatch`, `too_long`,
-`busy`, `already_held` (a `hold` from the holder), `not_held` (a `release` from anyone else),
-`hold_expired` and `nothing_to_continue`.
-
-### When the server ends a connection
-That happens after a refusal, an expired hold, a minute of silence or SIGTERM. Whatever you send from
-then on is discarded: it runs no job, gets no answer and costs you no reply. You still get every reply
-whole and in order, then the error if there is one, and then an ordinary close.
-
-A client that reads none of a waiting reply for a minute is disconnected too, even if it's a holder.
-Nobody is disconnected for waiting in the queue, however long the holds ahead of them last.
-
-After SIGTERM no more jobs are queued and no more holds are granted. The jobs in the queue go on being
-run and answered for 1 s, and any that are left then don't run. The connections are closed with no
-message, and after 4 s the server stops regardless.
-
-You have to read in time, though. The server cuts you off at these points, and anything that you send
-after that resets the connection.
-- **While replies are still on their way,** once you've read none of them for a minute, whatever you
-  send. Reading is only noticed in large steps, so even 2 KB a second can count as none.
-- **Once your system has them all,** after a minute of silence. **A client that never stops sending
-  is cut off four minutes after its system has its last reply.** It can be sooner if a newcomer needs
-  the room, and with a limit of under 128 open files these times are 4 s and 16 s.
-- **In a shutdown,** as soon as your system has them all, or 3.7 s after SIGTERM. The rest of the 4 s
-  is for the server to exit.
-
-**A reply counts as delivered once your system has it,** even if your program hasn't read it. Neither a
-shutdown nor a newcomer waits for you to read it, so the server may close its socket first, and a line
-that you send then gets a reset. On Linux you can still read your replies and the close, but your next
-send fails. Other systems may discard the replies.
 
 ### Holds
 A `hold` waits in the queue as a job does, and `held` says where the controller is when its turn
@@ -134,6 +103,48 @@ uncut job would. Otherwise another client's job may run in between. Your piece s
 last one ended, and `path` has whatever was inserted to get back there. But that job or that path may
 have changed the device, even if you see `path=-`. Nobody came between if the job numbers are consecutive.
 
+### Refusals
+A request that's refused does nothing. The client gets `error CODE EXPLANATION`, and the connection is
+closed. The codes are `bad_request`, `unknown_state`, `bad_bits`, `length_mismatch`, `too_long`,
+`busy`, `already_held` (a `hold` from the holder), `not_held` (a `release` from anyone else),
+`hold_expired` and `nothing_to_continue`.
+
+### Hanging up
+Hanging up calls nothing off. Any whole line that you sent may still be carried out. Those that
+are carried out are your earliest, in order, and each job runs whole. So a program that may want to
+call a test off should wait for `held` before it sends its jobs. If you only close your sending
+side, every line is carried out and answered.
+
+### Time limits and shutdown
+A client that is silent for a minute, or reads none of a waiting reply for a minute, is disconnected.
+That goes for a holder too. But nobody is disconnected for waiting in the queue, however long the holds
+ahead of them last.
+
+After SIGTERM no more jobs are queued and no more holds are granted. The jobs in the queue go on being
+run and answered for 1 s, and any that are left then don't run. The connections are closed with no
+message, and after 4 s the server stops regardless.
+
+### When the server ends a connection
+That happens after a refusal, an expired hold, a minute of silence or SIGTERM. Whatever you send from
+then on is discarded: it runs no job, gets no answer and costs you no reply. You still get every reply
+whole and in order, then the error if there is one, and then an ordinary close.
+
+You have to read in time, though. Your *system* here is your machine's operating system, which takes
+replies in before your program reads them. The server cuts you off at these points, and anything that
+you send after that resets the connection.
+- **While replies are still on their way,** once you've read none of them for a minute, whatever you
+  send. Reading is only noticed in large steps, so even 2 KB a second can count as none.
+- **Once your system has them all,** after a minute of silence. **A client that never stops sending
+  is cut off four minutes after its system has its last reply.** It can be sooner if a newcomer needs
+  the room, and with a limit of under 128 open files these times are 4 s and 16 s.
+- **In a shutdown,** as soon as your system has them all, or 3.7 s after SIGTERM. The rest of the 4 s
+  is for the server to exit.
+
+**A reply counts as delivered once your system has it,** even if your program hasn't read it. Neither a
+shutdown nor a newcomer waits for you to read it, so the server may close its socket first, and a line
+that you send then gets a reset. On Linux you can still read your replies and the close, but your next
+send fails. Other systems may discard the replies.
+
 ## The machine
 This table and the device behind it are the lab's own. The device has two 8-bit registers, A and B,
 and an 8-bit scan chain. Everything starts at zero, in `reset`. The rows with `x` stand for two
@@ -157,7 +168,7 @@ states each, one for `a` and one for `b`.
 The proofs cover the parts below, each by itself. That the running server joins them up correctly,
 and that a reply arrives, is [only tested](#whats-only-tested).
 
-About the machine and one job, for the table in src/machine.stet:
+These are proved of the machine and one job, for the table in src/machine.stet:
 - Five steps with the mode bit set reach `reset` from any state.
 - The path in a job's reply leads from the controller's current state to the job's start, and no
   shorter path exists. One is always found. Of equally short paths, it's the one with mode 0 at the
@@ -170,7 +181,7 @@ About the machine and one job, for the table in src/machine.stet:
   is inserted between them. They capture the same bits as the uncut job, and leave the controller and
   the device as it would.
 
-About the lines, once one has been read:
+These are proved of a line, once it has been read:
 - An accepted job has the start that its line names, and each mode bit is paired with the input bit
   at the same position.
 - Every well-formed job of up to 1,000,000 steps is accepted, except a `continue` with no earlier
@@ -178,7 +189,7 @@ About the lines, once one has been read:
 - A line is taken as `hold` or `release` just when it's a well-formed one, with the seconds it names.
 - A `done`, `held` or `released` reply is exactly one line, with each field in its place.
 
-About the rules for whose turn it is, in src/turns.stet:
+These are proved of the rules for whose turn it is, in src/turns.stet:
 - Jobs and holds join the back of the queue, and the turn always goes to the oldest. These rules drop
   nothing from it, except a hold that its client gave up.
 - Nobody gets a turn during a hold, and nobody is passed over otherwise.
@@ -187,7 +198,7 @@ About the rules for whose turn it is, in src/turns.stet:
 - A hold only ends when its holder gives it up, when its time is up, or at a shutdown. `released` has
   the count of its jobs, and no hold is granted in a shutdown.
 
-About a connection:
+These are proved of a connection:
 - Only a line that a client sent can queue a job. It's queued once, unchanged, and never after the
   connection has seen that the server is shutting down.
 - A line is only queued if the queue has answered every earlier line of that connection. So nothing is
@@ -203,31 +214,32 @@ About a connection:
   are written, apart from a last `busy`, or `too_long` for a line that's too long to read.
 
 ## What's only tested
-- What a single clock does: that the table and the device are as described above. They're compared
-  with a separate plain model.
-- Splitting a client's bytes into lines, that the largest job fits in one, and which code a malformed
-  line or a `continue` with no earlier job gets.
-- That each job runs exactly once, that all run one at a time on one controller, and that each reply
-  reaches the client that sent the job. Simulated clients race, split their lines, hang up and stop
-  reading, and a hundred real ones run against the built server.
-- That a client which hangs up at any point has only its earliest jobs run.
-- That jobs which wait together run in the order they were queued, and that clients take turns when
-  one has sent far ahead.
-- That the running server keeps to the rules for holds, that a connection stays marked as holding
-  from one line to the next, and that `held` has the controller's state. Generated mixes of jobs and
-  holds are compared with a plain model, and twenty real clients race through 600 tests.
-- That pieces sent to the running server in a hold do what the uncut job does, while another client
+The rest is checked by tests, on a simulated network and against the built server.
+- A single clock does what the table above says. The table and the device are compared with a separate
+  plain model.
+- A client's bytes are split into the right lines, and the largest job fits in one. A malformed line,
+  or a `continue` with no earlier job, gets the right code. A refused line closes the connection.
+- Each job runs exactly once, all run one at a time on one controller, and each reply reaches the
+  client that sent the job. Simulated clients race, split their lines, hang up and stop reading, and a
+  hundred real ones run against the built server.
+- A client that hangs up at any point has only its earliest jobs run.
+- Jobs that wait together run in the order they were queued, and clients take turns when one has sent
+  far ahead. Nobody is disconnected for waiting.
+- The running server keeps to the rules for holds. A connection stays marked as holding from one line
+  to the next, and `held` has the controller's state. Generated mixes of jobs and holds are compared
+  with the plain model, and twenty real clients race through 600 tests.
+- Pieces that are sent to the running server in a hold do what the uncut job does, while another client
   waits. Generated cuts are compared with the plain model.
-- That a hold expires on time and its holder is told, even if it's still sending or has stopped
-  reading. That it ends with its connection, even in a crash, and at SIGTERM. That nobody is
-  disconnected for waiting.
-- That a refused line closes the connection.
-- That what a client sends after the server has ended its connection costs it no reply, and when it's
-  cut off. Generated clients pause, read slowly and send late, and real ones do so in a crowd. That
-  one which has read everything delays no shutdown and keeps no newcomer out.
-- That a shutdown runs the waiting jobs for a second, starts none after that, and answers those that
-  ran. That's simulated under generated loads, and thirty real clients send back to back. Replies
-  that can't be delivered in its 4 s are lost.
-- The `busy` reply when there's no room for another connection, and the one-minute limits on silence
-  and on unread replies.
-- That a server with 128 MB takes only as many clients as can all run the largest jobs at once.
+- A hold expires on time and its holder is told, even if it's still sending or has stopped reading. A
+  hold also ends with its connection, even in a crash, and at SIGTERM.
+- What a client sends after the server has ended its connection costs it no reply, and it's cut off at
+  the times above. Generated clients pause, read slowly and send late, and real ones do so in a crowd.
+  A client that has read everything delays no shutdown and keeps no newcomer out.
+- A shutdown runs the waiting jobs for a second, starts none after that, and answers those that ran,
+  unless a reply can't be delivered in time. That's simulated under generated loads, and thirty real
+  clients send back to back.
+- A client is told `busy` when there's no room for it, and is disconnected after a minute of silence or
+  of leaving a reply unread.
+- A server with 128 MB takes only as many clients as can all run the largest jobs at once.
+
+To check all of this, run `stet prove --thorough` and `stet test --thorough --scripts`.
