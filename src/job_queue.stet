@@ -78,6 +78,9 @@ fn carry_out(
   decision: Decision,
   run: fn(edit Controller, Job) -> Report,
 ) -> Answer {
+  // A new holder is always told when its hold ends.
+  claim if decision is :start_hold(ends) { result is :reply(:held(_), told) and told == ends }
+
   match decision {
     :run_job(job) => :reply(:done(run(edit scan_controller, job)), none)
     :start_hold(ends) => :reply(:held(scan_controller.state()), ends)
