@@ -4,7 +4,7 @@ import server/scenarios { wait }
 import /src/job_queue
 import /src/main { ask, with_server }
 import /src/talk { play, run_slowly }
-import ./helpers/peers { client, resume_reading, stop_sending }
+import ./helpers/peers { client, resume_reading, stop_reading, stop_sending }
 import ./helpers/samples {
   add_up, expired, first_reply, five_stored, held, replies_for, scan, store_five,
 }
@@ -58,7 +58,7 @@ test "a hold expires on time though its holder has stopped reading, and it's tol
     [
       client("ann", [
         send(100, "hold 2\n"),
-        Step { after_ms: 300, action: :limit_reads(0, 1) },
+        stop_reading(300),
         send(0, long_job + later),
         resume_reading(10_000),
       ]),

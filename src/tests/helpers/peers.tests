@@ -66,7 +66,7 @@ pub fn newcomer(name: Str, at_ms: Int, line: Str) -> Client {
   Client { name, steps: [Step { after_ms: at_ms, action: :dial(8090) }, send(0, line)] }
 }
 
-pub fn stop_reading() -> Step { Step { action: :limit_reads(0, 1) } }
+pub fn stop_reading(after_ms: Int = 0) -> Step { Step { after_ms, action: :limit_reads(0, 1) } }
 
 pub fn resume_reading(after_ms: Int) -> Step {
   Step { after_ms, action: :limit_reads(1_000_000, 1) }
